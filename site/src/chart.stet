@@ -1,0 +1,49 @@
+// The chart of which move beats which.
+import ./moves { Move, MoveSet, no_moves, only }
+
+// How a bout ends, as one of its two wrestlers sees it.
+pub type Outcome = win | loss | draw
+
+// `victims` has the moves that each move beats.
+pub type Chart { victims: [MoveSet; 5] }
+  claim every move: Move { not @beats(move, move) }
+  claim every a: Move {
+    every b: Move { a == b or @beats(a, b) != @beats(b, a) }
+  }
+  claim every move: Move { @victims_of(move).size() == 2 }
+
+// Seats the moves in a circle, where each beats the next two. All 24 charts can be made this way.
+// It's none unless the circle has each move once.
+pub fn Chart.from_circle(circle: [Move; 5]) -> Chart? {
+  var victims = [no_moves; 5]
+  for seat, move in circle {
+    victims[Int(move)] = only(circle[(seat + 1) % 5]).plus(circle[(seat + 2) % 5])
+  }
+
+  if not Move.all.all(move => is_fair(victims, move)) { return none }
+  Chart { victims }
+}
+
+fn is_fair(victims: [MoveSet; 5], move: Move) -> Bool {
+  own = victims[Int(move)]
+  own.size() == 2
+    and not own.has(move)
+    and Move.all.all(other => other == move or own.has(other) != victims[Int(other)].has(move))
+}
+
+pub fn Chart.victims_of(self, move: Move) -> MoveSet { @victims[Int(move)] }
+
+pub fn Chart.beats(self, winner: Move, loser: Move) -> Bool { @victims_of(winner).has(loser) }
+
+pub fn Chart.outcome(self, mine: Move, theirs: Move) -> Outcome {
+  claim (result == :draw) == (mine == theirs)
+  claim (result == :win) == @beats(mine, theirs)
+  claim (result == :loss) == @beats(theirs, mine)
+
+  if mine == theirs { :draw } else if @beats(mine, theirs) { :win } else { :loss }
+}
+
+pub proof fn each_beats_two_and_loses_to_two(chart: Chart, move: Move) {
+  claim Move.all.count(other => chart.beats(move, other)) == 2
+  claim Move.all.count(other => chart.beats(other, move)) == 2
+}

@@ -1,0 +1,66 @@
+// The five signature moves, and sets of them.
+
+pub table Move | title: Str {
+  condor       | "Condor"
+  puma         | "Puma"
+  lightning    | "Lightning"
+  twister      | "Twister"
+  volcano      | "Volcano"
+}
+
+// One bit for each move, since the setter tries a great many of these.
+pub data MoveSet { bits: u8 } where bits < 32
+
+pub const no_moves = MoveSet { bits: 0 }
+pub const all_moves = MoveSet { bits: 31 }
+
+fn bit(move: Move) -> u8 { u8(1) << Int(move) }
+
+pub fn only(move: Move) -> MoveSet {
+  claim every other: Move { result.has(other) == (other == move) }
+
+  MoveSet { bits: bit(move) }
+}
+
+pub fn MoveSet.has(self, move: Move) -> Bool { (@bits & bit(move)) != 0 }
+
+pub fn MoveSet.plus(self, move: Move) -> MoveSet {
+  claim every other: Move { result.has(other) == (other == move or @has(other)) }
+
+  MoveSet { bits: @bits | bit(move) }
+}
+
+pub fn MoveSet.minus(self, move: Move) -> MoveSet {
+  claim every other: Move { result.has(other) == (other != move and @has(other)) }
+
+  MoveSet { bits: @bits & ~bit(move) }
+}
+
+pub fn MoveSet.overlaps(self, other: MoveSet) -> Bool {
+  claim result == any move: Move { @has(move) and other.has(move) }
+
+  (@bits & other.bits) != 0
+}
+
+pub fn MoveSet.is_within(self, other: MoveSet) -> Bool {
+  claim result == every move: Move {
+    if @has(move) { other.has(move) }
+  }
+
+  (@bits & ~other.bits) == 0
+}
+
+pub fn MoveSet.size(self) -> Int {
+  claim result == Move.all.count(move => @has(move))
+
+  @bits.count_ones()
+}
+
+pub fn MoveSet.list(self) -> List<Move> { Move.all.filter(move => @has(move)) }
+
+// The set's move, if it has exactly one.
+pub fn MoveSet.single(self) -> Move? {
+  claim every move: Move { (result == some(move)) == (self == only(move)) }
+
+  Move.all.first_where(move => self == only(move))
+}

@@ -1,0 +1,78 @@
+// The hexagonal ring: where each wrestler stands, and who meets whom.
+
+// A place in axial coordinates, where `column` runs to the right and `row` down and to the right.
+pub data Place { column: i8, row: i8 }
+
+// The number of steps from one place to the other.
+pub fn Place.distance(self, other: Place) -> Int {
+  across = Int(@column) - other.column
+  down = Int(@row) - other.row
+  max(max(across.abs(), down.abs()), (across + down).abs())
+}
+
+// Wrestlers are numbered in reading order.
+pub type Wrestler = Size
+
+pub data Bout { first: Wrestler, second: Wrestler }
+
+pub type Radius = i8 where 1 <= it <= 3
+
+pub type Ring {
+  pub readonly radius: Radius,
+  pub readonly places: List<Place>,
+  pub readonly neighbors: List<List<Wrestler>>,
+}
+  // A wrestler's neighbors are just those who stand one step away, once each.
+  claim @neighbors.size == @places.size
+  claim every wrestler, listed in @neighbors { lists_neighbors(@places, wrestler, listed) }
+
+spec fn lists_neighbors(places: [Place], wrestler: Wrestler, listed: [Wrestler]) -> Bool {
+  wrestler < places.size
+    and (every other in listed { other < places.size })
+    and (every other in 0..places.size {
+      listed.has(other) == (places[wrestler].distance(places[other]) == 1)
+    })
+    and (every i in 1..listed.size { listed[i - 1] < listed[i] })
+}
+
+pub fn Ring.new(radius: Radius) -> Ring {
+  var places = List<Place>()
+  for row in -radius..=radius {
+    for column in -radius..=radius {
+      if (column + row).abs() <= radius { places.push(Place { column, row }) }
+    }
+  }
+
+  neighbors = List.filled_by(places.size, wrestler => neighbors_among(places, wrestler))
+  Ring { radius, places, neighbors }
+}
+
+fn neighbors_among(places: [Place], wrestler: Wrestler) -> List<Wrestler> {
+  require wrestler < places.size
+  claim lists_neighbors(places, wrestler, result)
+
+  var found = List<Wrestler>()
+  for other, place in places {
+    if places[wrestler].distance(place) == 1 { found.push(other) }
+  }
+
+  found
+}
+
+pub fn Ring.size(self) -> Size { @places.size }
+
+pub fn Ring.wrestlers(self) -> List<Wrestler> { List.filled_by(@size(), wrestler => wrestler) }
+
+pub fn Ring.center(self) -> Wrestler { @size() / 2 }
+
+// Each pair of neighbors, once.
+pub fn Ring.bouts(self) -> List<Bout> {
+  var bouts = List<Bout>()
+  for first, neighbors in @neighbors {
+    for second in neighbors {
+      if first < second { bouts.push(Bout { first, second }) }
+    }
+  }
+
+  bouts
+}
