@@ -47,3 +47,8 @@ pub proof fn each_beats_two_and_loses_to_two(chart: Chart, move: Move) {
   claim Move.all.count(other => chart.beats(move, other)) == 2
   claim Move.all.count(other => chart.beats(other, move)) == 2
 }
+
+pub proof fn same_victims(one: Chart, other: Chart) {
+  require every move: Move { one.victims_of(move) == other.victims_of(move) }
+  claim one == other
+}

@@ -64,3 +64,13 @@ pub fn MoveSet.single(self) -> Move? {
 
   Move.all.first_where(move => self == only(move))
 }
+
+pub proof fn set_of_one(moves: MoveSet, a: Move, b: Move) {
+  require moves.size() == 1 and moves.has(a) and moves.has(b)
+  claim a == b
+}
+
+pub proof fn fills(part: MoveSet, whole: MoveSet) {
+  require part.is_within(whole) and part.size() == whole.size()
+  claim part == whole
+}
