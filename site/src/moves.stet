@@ -14,6 +14,9 @@ pub data MoveSet { bits: u8 } where bits < 32
 pub const no_moves = MoveSet { bits: 0 }
 pub const all_moves = MoveSet { bits: 31 }
 
+// The ten sets of two moves.
+pub const pairs = [u8(3), 5, 6, 9, 10, 12, 17, 18, 20, 24].map(bits => MoveSet { bits })
+
 fn bit(move: Move) -> u8 { u8(1) << Int(move) }
 
 pub fn only(move: Move) -> MoveSet {
@@ -73,4 +76,9 @@ pub proof fn set_of_one(moves: MoveSet, a: Move, b: Move) {
 pub proof fn fills(part: MoveSet, whole: MoveSet) {
   require part.is_within(whole) and part.size() == whole.size()
   claim part == whole
+}
+
+pub proof fn is_a_pair(moves: MoveSet) {
+  require moves.size() == 2
+  claim pairs.has(moves)
 }

@@ -2,6 +2,9 @@
 import ./chart { Chart }
 import ./clues { Answer }
 import ./moves { Move }
+import ./ring { Ring }
+
+pub const small_ring = Ring(1)
 
 // Condor beats Puma and Lightning, Puma beats Lightning and Twister, and so on round.
 pub fn plain_chart() -> Chart {

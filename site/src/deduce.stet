@@ -1,0 +1,179 @@
+// Reasoning as a person does it: suppose something, look at one clue, and rule the supposition out
+// if that clue could no longer be true. There's no search, so what this solves takes no guessing.
+import ./clues { Answer, Clue }
+import ./moves { Move, MoveSet, is_a_pair, pairs }
+import ./notes { Guess, Notes }
+import ./ring { Ring, Wrestler }
+
+// Whether `move` could beat just these two, and so lose to the other two.
+pub fn could_beat_just(notes: Notes, move: Move, victims: MoveSet) -> Bool {
+  claim every answer: Answer {
+    if notes.admit(answer) and victims == answer.chart.victims_of(move) { result }
+  }
+
+  victims.is_within(notes.victims[Int(move)])
+    and Move.all.all(other => other == move or victims.has(other) or notes.may_beat(other, move))
+}
+
+// The fewest and the most of these rivals that a move with these victims could beat.
+pub fn win_bounds(notes: Notes, rivals: [Wrestler], victims: MoveSet) -> (Int, Int) {
+  require every rival in rivals { rival < notes.moves.size }
+  claim every answer: Answer {
+    if notes.admit(answer) {
+      result.0 <= rivals.count(rival => victims.has(answer.moves[rival])) <= result.1
+    }
+  }
+
+  fewest = rivals.count(rival => notes.moves[rival].is_within(victims))
+  most = rivals.count(rival => notes.moves[rival].overlaps(victims))
+  (fewest, most)
+}
+
+// Whether `move` could beat `count` of these rivals, if it beats just these victims.
+fn could_win_by(
+  notes: Notes,
+  rivals: [Wrestler],
+  move: Move,
+  victims: MoveSet,
+  count: Int,
+) -> Bool {
+  require every rival in rivals { rival < notes.moves.size }
+  claim every answer: Answer {
+    if notes.admit(answer)
+        and victims == answer.chart.victims_of(move)
+        and count == rivals.count(rival => victims.has(answer.moves[rival])) {
+      result
+    }
+  }
+
+  if not could_beat_just(notes, move, victims) { return false }
+  (fewest, most) = win_bounds(notes, rivals, victims)
+  fewest <= count <= most
+}
+
+fn could_win(notes: Notes, ring: Ring, wrestler: Wrestler, count: Int) -> Bool {
+  require notes.moves.size == ring.size() and wrestler < ring.size()
+  claim every answer: Answer {
+    if notes.admit(answer) and answer.wins(ring, wrestler) == count { result }
+  }
+
+  rivals = ring.neighbors[wrestler]
+  prove every answer: Answer {
+    if notes.admit(answer) and answer.wins(ring, wrestler) == count {
+      pairs.any(victims => could_win_by(notes, rivals, answer.moves[wrestler], victims, count))
+    }
+  } by {
+    spec victims = answer.chart.victims_of(answer.moves[wrestler])
+    is_a_pair(victims)
+    prove count == rivals.count(rival => victims.has(answer.moves[rival]))
+    prove could_win_by(notes, rivals, answer.moves[wrestler], victims, count)
+  }
+
+  Move.all.any(move => {
+    notes.moves[wrestler].has(move)
+      and pairs.any(victims => could_win_by(notes, rivals, move, victims, count))
+  })
+}
+
+fn could_beat(notes: Notes, winner: Wrestler, loser: Wrestler) -> Bool {
+  require winner < notes.moves.size and loser < notes.moves.size
+  claim every answer: Answer {
+    if notes.admit(answer) and answer.outcome(winner, loser) == :win { result }
+  }
+
+  Move.all.any(move => {
+    notes.moves[winner].has(move) and notes.victims[Int(move)].overlaps(notes.moves[loser])
+  })
+}
+
+fn could_beat_two(notes: Notes, move: Move) -> Bool {
+  claim every answer: Answer {
+    if notes.admit(answer) { result }
+  }
+
+  prove every answer: Answer { pairs.has(answer.chart.victims_of(move)) } by {
+    is_a_pair(answer.chart.victims_of(move))
+  }
+
+  pairs.any(victims => could_beat_just(notes, move, victims))
+}
+
+// If this is false, there's no way to finish the notes that makes the clue true.
+pub fn could_hold(notes: Notes, ring: Ring, clue: Clue) -> Bool {
+  require notes.moves.size == ring.size() and clue.suits(ring)
+  claim every answer: Answer {
+    if notes.admit(answer) and clue.is_true_of(ring, answer) { result }
+  }
+
+  match clue {
+    :named(wrestler, move) => notes.moves[wrestler].has(move)
+    :wins(wrestler, count) => could_win(notes, ring, wrestler, count)
+    :victory(winner, loser) => could_beat(notes, winner, loser)
+    :draw(first, second) => notes.moves[first].overlaps(notes.moves[second])
+    :charted(winner, loser) => notes.may_beat(winner, loser)
+    :two_each(move) => could_beat_two(notes, move)
+  }
+}
+
+pub fn refutes(notes: Notes, ring: Ring, clue: Clue, guess: Guess) -> Bool {
+  require notes.moves.size == ring.size() and clue.suits(ring)
+  claim every answer: Answer {
+    if result and notes.admit(answer) and clue.is_true_of(ring, answer) {
+      not guess.is_true_of(answer)
+    }
+  }
+
+  if not notes.is_open(guess) { return false }
+  var supposed = copy notes
+  supposed.settle(guess)
+  not could_hold(supposed, ring, clue)
+}
+
+// Rules out those of the guesses that the clue refutes, and says whether there were any.
+fn apply(edit notes: Notes, ring: Ring, clue: Clue, guesses: [Guess]) -> Bool {
+  require notes.moves.size == ring.size() and clue.suits(ring)
+  claim notes.moves.size == ring.size()
+  claim every answer: Answer {
+    if (old notes).admit(answer) and clue.is_true_of(ring, answer) { notes.admit(answer) }
+  }
+
+  var has_changed = false
+  for guess in guesses {
+    if refutes(notes, ring, clue, guess) {
+      notes.rule_out(guess)
+      has_changed = true
+    }
+  }
+
+  has_changed
+}
+
+pub const chart_guesses: List<Guess> = Move.all.flat_map(winner => {
+  Move.all.filter(loser => loser != winner).map(loser => Guess.beats(winner, loser))
+})
+
+pub fn move_guesses(wrestler: Wrestler) -> List<Guess> {
+  Move.all.map(move => Guess.uses(wrestler, move))
+}
+
+pub const chart_rules: List<Clue> = Move.all.map(move => Clue.two_each(move))
+
+// All that follows from the clues, taken one at a time.
+pub fn deduce(ring: Ring, clues: [Clue]) -> Notes {
+  require every clue in clues { clue.suits(ring) }
+  claim every answer: Answer {
+    if answer.fits(ring, clues) { result.admit(answer) }
+  }
+
+  var notes = Notes.blank(ring), has_changed = true
+  while has_changed {
+    has_changed = false
+    for clue in clues {
+      guesses = clue.cast(ring).flat_map(move_guesses)
+      if apply(edit notes, ring, clue, guesses) { has_changed = true }
+      if apply(edit notes, ring, clue, chart_guesses) { has_changed = true }
+    }
+  }
+
+  notes
+}
