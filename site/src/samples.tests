@@ -1,6 +1,7 @@
 // A small ring that was worked out by hand, for other files' tests.
 import ./chart { Chart }
-import ./clues { Answer }
+import ./clues { Answer, Clue }
+import ./deduce { chart_rules }
 import ./moves { Move }
 import ./ring { Ring }
 
@@ -17,4 +18,22 @@ pub fn plain_chart() -> Chart {
 pub fn small_answer() -> Answer {
   moves: List<Move> = [:condor, :puma, :twister, :condor, :lightning, :volcano, :puma]
   Answer { chart: plain_chart(), moves }
+}
+
+pub fn small_clues() -> List<Clue> {
+  chart_rules + [
+    :named(0, :condor),
+    :named(1, :puma),
+    :named(2, :twister),
+    :named(4, :lightning),
+    :charted(:volcano, :puma),
+    :victory(0, 1),
+    :victory(2, 0),
+    :draw(0, 3),
+    :wins(2, 3),
+    :wins(3, 3),
+    :wins(4, 0),
+    :wins(5, 2),
+    :wins(6, 1),
+  ]
 }

@@ -1,0 +1,58 @@
+// A puzzle that's fit to be played. The setter proposes, and `Puzzle.of` decides.
+import ./clues { Answer, Clue }
+import ./deduce { deduce }
+import ./moves { Move }
+import ./notes { complete_notes_admit_one_answer }
+import ./ring { Ring, Wrestler }
+
+pub type Puzzle {
+  pub readonly ring: Ring,
+  pub readonly clues: List<Clue>,
+  pub readonly answer: Answer,
+}
+  claim @answer.fits(@ring, @clues)
+  // No other ring and no other chart fits the clues.
+  claim every other: Answer {
+    if other.fits(@ring, @clues) { other == @answer }
+  }
+  // Relabeling swaps at least two moves, so it would change a name if four of the five are named.
+  claim Move.all.count(move => is_named(@clues, move)) >= 4
+  // At least seven of the chart's ten entries are blank.
+  claim @clues.count(clue => clue is :charted(_, _)) <= 3
+
+pub fn is_named(clues: [Clue], move: Move) -> Bool {
+  clues.any(clue => clue is :named(_, named) and named == move)
+}
+
+pub fn Puzzle.of(take ring: Ring, take clues: List<Clue>, take answer: Answer) -> Puzzle? {
+  if not answer.fits(ring, clues) { return none }
+  if Move.all.count(move => is_named(clues, move)) < 4 { return none }
+  if clues.count(clue => clue is :charted(_, _)) > 3 { return none }
+  notes = deduce(ring, clues)
+  if not notes.are_complete() { return none }
+
+  prove every other: Answer {
+    if other.fits(ring, clues) { other == answer }
+  } by {
+    complete_notes_admit_one_answer(notes, other, answer)
+  }
+
+  Puzzle { ring, clues, answer }
+}
+
+pub fn Puzzle.is_named(self, wrestler: Wrestler) -> Bool {
+  @clues.any(clue => clue is :named(named, _) and named == wrestler)
+}
+
+pub fn Puzzle.is_charted(self, a: Move, b: Move) -> Bool {
+  @clues.has(:charted(a, b)) or @clues.has(:charted(b, a))
+}
+
+// The number on a wrestler's hat.
+pub fn Puzzle.wins_shown(self, wrestler: Wrestler) -> Int? {
+  for clue in @clues {
+    if clue is :wins(counted, count) and counted == wrestler { return count }
+  }
+
+  none
+}
