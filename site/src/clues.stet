@@ -63,6 +63,17 @@ pub fn Clue.cast(self, ring: Ring) -> List<Wrestler> {
   }
 }
 
+pub fn Clue.involves(self, ring: Ring, wrestler: Wrestler) -> Bool {
+  require @suits(ring)
+
+  match self {
+    :named(named, _) => named == wrestler
+    :wins(counted, _) => counted == wrestler or ring.neighbors[counted].has(wrestler)
+    :victory(a, b) | :draw(a, b) => a == wrestler or b == wrestler
+    :charted(_, _) | :two_each(_) => false
+  }
+}
+
 // Whether the answer gives everyone a move, and makes every clue true.
 pub fn Answer.fits(self, ring: Ring, clues: [Clue]) -> Bool {
   @moves.size == ring.size() and clues.all(clue => clue.suits(ring) and clue.is_true_of(ring, self))

@@ -177,3 +177,34 @@ pub fn deduce(ring: Ring, clues: [Clue]) -> Notes {
 
   notes
 }
+
+// What follows without pencil marks. A wrestler is settled if her own clues leave her one move, and
+// otherwise what they said about her is forgotten.
+pub fn deduce_at_sight(ring: Ring, clues: [Clue]) -> Notes {
+  var notes = Notes.blank(ring), has_changed = true
+  while has_changed {
+    has_changed = false
+    for clue in clues {
+      if apply(edit notes, ring, clue, chart_guesses) { has_changed = true }
+    }
+
+    for wrestler in ring.wrestlers() {
+      if notes.move_of(wrestler) is not none { continue }
+      move = move_at_sight(notes, ring, clues, wrestler) else continue
+      notes.settle(:uses(wrestler, move))
+      has_changed = true
+    }
+  }
+
+  notes
+}
+
+fn move_at_sight(notes: Notes, ring: Ring, clues: [Clue], wrestler: Wrestler) -> Move? {
+  var pencil = copy notes
+  guesses = move_guesses(wrestler)
+  for clue in clues {
+    if clue.involves(ring, wrestler) { _ = apply(edit pencil, ring, clue, guesses) }
+  }
+
+  pencil.move_of(wrestler)
+}

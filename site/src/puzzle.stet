@@ -16,17 +16,17 @@ pub type Puzzle {
     if other.fits(@ring, @clues) { other == @answer }
   }
   // Relabeling swaps at least two moves, so it would change a name if four of the five are named.
-  claim Move.all.count(move => is_named(@clues, move)) >= 4
+  claim Move.all.count(move => is_anyone_named(@clues, move)) >= 4
   // At least seven of the chart's ten entries are blank.
   claim @clues.count(clue => clue is :charted(_, _)) <= 3
 
-pub fn is_named(clues: [Clue], move: Move) -> Bool {
+fn is_anyone_named(clues: [Clue], move: Move) -> Bool {
   clues.any(clue => clue is :named(_, named) and named == move)
 }
 
 pub fn Puzzle.of(take ring: Ring, take clues: List<Clue>, take answer: Answer) -> Puzzle? {
   if not answer.fits(ring, clues) { return none }
-  if Move.all.count(move => is_named(clues, move)) < 4 { return none }
+  if Move.all.count(move => is_anyone_named(clues, move)) < 4 { return none }
   if clues.count(clue => clue is :charted(_, _)) > 3 { return none }
   notes = deduce(ring, clues)
   if not notes.are_complete() { return none }

@@ -1,0 +1,18 @@
+// The levels, and how a puzzle is named.
+import ./ring { Radius }
+
+// The middle columns say how many clues of each kind the setter gives.
+pub table Level | title: Str | radius: Radius | named: Size | counted: Size | bouts: Size
+    | charted: Size | needs_pencil: Bool {
+  warm_up     | "Warm-up"     | 1 | 4  | 5  | 4  | 3 | false
+  undercard   | "Undercard"   | 2 | 8  | 13 | 7  | 2 | false
+  main_event  | "Main event"  | 2 | 5  | 13 | 6  | 1 | true
+  title_night | "Title night" | 3 | 10 | 27 | 11 | 1 | true
+}
+
+pub const last_match = 9999
+
+pub type MatchNumber = Int where 1 <= it <= last_match
+
+// The same billing always gets the same puzzle, so it can be saved or sent to a friend.
+pub data Billing { level: Level, number: MatchNumber }
