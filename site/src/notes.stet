@@ -42,6 +42,11 @@ pub fn Notes.surely_beats(self, winner: Move, loser: Move) -> Bool {
   @may_beat(winner, loser) and not @may_beat(loser, winner)
 }
 
+// The chart's entry for two moves, if it's been filled in.
+pub fn Notes.winner_of(self, a: Move, b: Move) -> Move? {
+  if @surely_beats(a, b) { a } else if @surely_beats(b, a) { b } else { none }
+}
+
 pub fn Notes.move_of(self, wrestler: Wrestler) -> Move? { @moves[wrestler].single() }
 
 // How a bout ends, if both moves are settled, and the chart's entry for them too.

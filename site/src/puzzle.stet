@@ -1,4 +1,5 @@
 // A puzzle that's fit to be played. The setter proposes, and `Puzzle.of` decides.
+import ./chart { Outcome }
 import ./clues { Answer, Clue }
 import ./deduce { deduce }
 import ./moves { Move }
@@ -54,5 +55,13 @@ pub fn Puzzle.wins_shown(self, wrestler: Wrestler) -> Int? {
     if clue is :wins(counted, count) and counted == wrestler { return count }
   }
 
+  none
+}
+
+// The result that's given for a bout, as `wrestler` sees it.
+pub fn Puzzle.result_shown(self, wrestler: Wrestler, rival: Wrestler) -> Outcome? {
+  if @clues.has(:victory(wrestler, rival)) { return :win }
+  if @clues.has(:victory(rival, wrestler)) { return :loss }
+  if @clues.has(:draw(wrestler, rival)) or @clues.has(:draw(rival, wrestler)) { return :draw }
   none
 }

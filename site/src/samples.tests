@@ -3,6 +3,7 @@ import ./chart { Chart }
 import ./clues { Answer, Clue }
 import ./deduce { chart_rules }
 import ./moves { Move }
+import ./puzzle { Puzzle }
 import ./ring { Ring }
 
 pub const small_ring = Ring(1)
@@ -36,4 +37,8 @@ pub fn small_clues() -> List<Clue> {
     :wins(5, 2),
     :wins(6, 1),
   ]
+}
+
+pub fn small_puzzle() -> Puzzle {
+  Puzzle.of(small_ring, small_clues(), small_answer()) else panic("the sample is a fair puzzle")
 }

@@ -1,0 +1,151 @@
+// A puzzle, and what the player has written on it.
+import ./chart { Outcome }
+import ./clues { Answer, Clue }
+import ./deduce { could_hold }
+import ./moves { Move, MoveSet, all_moves, no_moves, only }
+import ./notes { Notes, complete_notes_admit_one_answer }
+import ./puzzle { Puzzle }
+import ./ring { Wrestler }
+
+pub type Game { pub readonly puzzle: Puzzle, pub readonly notes: Notes }
+  claim @notes.moves.size == @puzzle.ring.size()
+  claim every wrestler in 0..@notes.moves.size { is_legal_move(@puzzle, @notes, wrestler) }
+  claim every a: Move {
+    every b: Move { is_legal_entry(@puzzle, @notes, a, b) }
+  }
+
+// A named wrestler keeps her move, and nobody is left with none.
+fn is_legal_move(puzzle: Puzzle, notes: Notes, wrestler: Wrestler) -> Bool {
+  moves = notes.moves[wrestler]
+  if puzzle.is_named(wrestler) {
+    moves == only(puzzle.answer.moves[wrestler])
+  } else {
+    moves != no_moves
+  }
+}
+
+// A given entry stays as it's given, and only matching moves draw.
+fn is_legal_entry(puzzle: Puzzle, notes: Notes, a: Move, b: Move) -> Bool {
+  if a == b or puzzle.is_charted(a, b) {
+    notes.may_beat(a, b) == puzzle.answer.chart.beats(a, b)
+  } else {
+    notes.may_beat(a, b) or notes.may_beat(b, a)
+  }
+}
+
+pub fn Game.new(take puzzle: Puzzle) -> Game {
+  claim result.puzzle == old puzzle
+
+  moves = List.filled_by(puzzle.ring.size(), wrestler => {
+    if puzzle.is_named(wrestler) { only(puzzle.answer.moves[wrestler]) } else { all_moves }
+  })
+
+  var victims = [no_moves; 5]
+  for move in Move.all { victims[Int(move)] = first_victims(puzzle, move) }
+  Game { puzzle, notes: Notes { moves, victims } }
+}
+
+fn first_victims(puzzle: Puzzle, move: Move) -> MoveSet {
+  claim every other: Move {
+    result.has(other) == (other != move and not puzzle.clues.has(:charted(other, move)))
+  }
+
+  var victims = all_moves.minus(move)
+  for other in Move.all {
+    if puzzle.clues.has(:charted(other, move)) { victims = victims.minus(other) }
+  }
+
+  victims
+}
+
+// Takes up notes that were saved, unless they couldn't have been made on this puzzle.
+pub fn Game.resume(edit self, take notes: Notes) {
+  if notes.moves.size != @puzzle.ring.size() { return }
+  are_legal = (every wrestler in 0..notes.moves.size { is_legal_move(@puzzle, notes, wrestler) })
+    and Move.all.all(a => Move.all.all(b => is_legal_entry(@puzzle, notes, a, b)))
+  if are_legal { @notes = notes }
+}
+
+// Says which moves a wrestler may use. A named wrestler can't be changed.
+fn Game.mark(edit self, wrestler: Wrestler, moves: MoveSet) {
+  if moves != no_moves and not @puzzle.is_named(wrestler) { @notes.moves[wrestler] = moves }
+}
+
+// Gives the wrestler a move, or takes it back if she has it already.
+pub fn Game.choose(edit self, wrestler: Wrestler, move: Move) {
+  @mark(wrestler, if @notes.moves[wrestler] == only(move) { all_moves } else { only(move) })
+}
+
+// Crosses a move out, or brings it back if it's crossed out already.
+pub fn Game.cross_out(edit self, wrestler: Wrestler, move: Move) {
+  moves = @notes.moves[wrestler]
+  @mark(wrestler, if moves.has(move) { moves.minus(move) } else { moves.plus(move) })
+}
+
+pub fn Game.erase(edit self, wrestler: Wrestler) { @mark(wrestler, all_moves) }
+
+fn Game.write_entry(edit self, a: Move, b: Move, winner: Move?) {
+  if a == b or @puzzle.is_charted(a, b) { return }
+  (of_a, of_b) = (@notes.victims[Int(a)], @notes.victims[Int(b)])
+  @notes.victims[Int(a)] = if winner == b { of_a.minus(b) } else { of_a.plus(b) }
+  @notes.victims[Int(b)] = if winner == a { of_b.minus(a) } else { of_b.plus(a) }
+}
+
+// Steps an entry of the chart from blank to "a beats b", to "b beats a", and back to blank.
+pub fn Game.cycle_entry(edit self, a: Move, b: Move) {
+  @write_entry(a, b, match @notes.winner_of(a, b) {
+    none => some(a)
+    some(winner) => if winner == a { some(b) } else { none }
+  })
+}
+
+pub fn Game.is_solved(self) -> Bool {
+  // Whatever the player has filled in, it's accepted just when it fits every clue.
+  claim if result { @notes.are_complete() }
+  claim every answer: Answer {
+    if @notes.are_complete() and @notes.admit(answer) {
+      result == answer.fits(@puzzle.ring, @puzzle.clues)
+    }
+  }
+
+  prove every answer: Answer {
+    if @notes.are_complete() and @notes.admit(answer) and @notes.admit(@puzzle.answer) {
+      answer == @puzzle.answer
+    }
+  } by {
+    complete_notes_admit_one_answer(@notes, answer, @puzzle.answer)
+  }
+
+  @notes.are_complete() and @notes.admit(@puzzle.answer)
+}
+
+// The clues that the notes already contradict. This doesn't look at the answer.
+pub fn Game.broken_clues(self) -> List<Clue> {
+  claim every answer: Answer {
+    if @notes.admit(answer) {
+      every clue in result { not clue.is_true_of(@puzzle.ring, answer) }
+    }
+  }
+
+  // A player who has made no mistake is never told of one.
+  claim if @notes.admit(@puzzle.answer) { result.is_empty() }
+
+  @puzzle.clues.filter(clue => not could_hold(@notes, @puzzle.ring, clue))
+}
+
+// How a bout ends, by the result that's given or else by the notes.
+pub fn Game.outcome(self, wrestler: Wrestler, rival: Wrestler) -> Outcome? {
+  @puzzle.result_shown(wrestler, rival) else @notes.outcome(wrestler, rival)
+}
+
+pub data Tally { won: Int, lost: Int, drawn: Int, open: Int }
+
+pub fn Game.tally(self, wrestler: Wrestler) -> Tally {
+  outcomes = @puzzle.ring.neighbors[wrestler].map(rival => @outcome(wrestler, rival))
+  Tally {
+    won: outcomes.count(outcome => outcome == :win),
+    lost: outcomes.count(outcome => outcome == :loss),
+    drawn: outcomes.count(outcome => outcome == :draw),
+    open: outcomes.count(outcome => outcome is none),
+  }
+}
