@@ -1,7 +1,7 @@
 // A finished ring, and what each kind of clue says about one.
 import ./chart { Chart, Outcome }
 import ./moves { Move }
-import ./ring { Ring, Wrestler }
+import ./ring { Bout, Ring, Wrestler }
 
 // A chart, and a move for each wrestler.
 pub data Answer { chart: Chart, moves: List<Move> }
@@ -71,6 +71,13 @@ pub fn Clue.involves(self, ring: Ring, wrestler: Wrestler) -> Bool {
     :wins(counted, _) => counted == wrestler or ring.neighbors[counted].has(wrestler)
     :victory(a, b) | :draw(a, b) => a == wrestler or b == wrestler
     :charted(_, _) | :two_each(_) => false
+  }
+}
+
+pub fn Clue.is_result_of(self, bout: Bout) -> Bool {
+  match self {
+    :victory(a, b) | :draw(a, b) => bout == Bout { first: min(a, b), second: max(a, b) }
+    else => false
   }
 }
 

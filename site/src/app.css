@@ -1,0 +1,25 @@
+.page {
+  display: grid;
+  grid-template-rows: auto minmax(0, 1fr);
+  height: 100dvh;
+  min-height: 40rem;
+  overflow: clip;
+  color: var(--cream);
+  background: none;
+}
+
+header { display: flex; align-items: center; gap: 0.5rem 1.5rem; padding: 0.75rem 1.5rem; z-index: 1 }
+
+h1 {
+  margin: 0;
+  font-size: 1.6rem;
+  font-weight: 800;
+  color: var(--gold);
+  text-shadow: 2px 2px 0 #c2185b;
+  text-transform: uppercase;
+  white-space: nowrap;
+}
+h1 small { color: var(--cream); font-size: 0.62em; font-style: italic; text-transform: none; text-shadow: none }
+
+main { display: grid; grid-template-columns: minmax(0, 1fr); gap: 1.5rem; padding: 0 1.5rem 1rem }
+.stage { min-height: 0 }

@@ -1,0 +1,23 @@
+.arena {
+  display: block;
+  width: 100%;
+  height: 100%;
+  overflow: visible;
+  user-select: none;
+  -webkit-user-select: none;
+}
+
+.bout { pointer-events: none }
+.bout circle { fill: none }
+.bout path {
+  fill: none;
+  stroke: #cfe4f7;
+  stroke-width: 2.2;
+  stroke-linecap: round;
+  stroke-linejoin: round;
+  scale: 0.8;
+}
+.bout.given circle { fill: var(--cream); stroke: var(--ink); stroke-width: 1.5 }
+.bout.given path { stroke: var(--ink); stroke-width: 2.6; scale: 1 }
+.bout.broken circle { fill: #c40f28; stroke: #fff; stroke-dasharray: 3 2 }
+.bout.broken path { stroke: #fff }

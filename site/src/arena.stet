@@ -1,0 +1,79 @@
+// The ring, with its wrestlers and the results of their bouts.
+import ./chart { Outcome }
+import ./clues { Clue }
+import ./figure { Figure, HatState }
+import ./ring { Bout, Wrestler }
+import ./session
+import ./shapes { Point, pitch, position_of }
+import ./venue { Venue, mat_radius }
+import ./words { describe_bout, describe_wrestler }
+
+live ring = session.game.puzzle.ring
+
+fn spot(wrestler: Wrestler) -> Point { position_of(@ring.places[wrestler]) }
+
+pub view Arena() {
+  // The wrestlers are scaled to fill the mat, however many there are.
+  scale = mat_radius / (pitch * F64(@ring.radius) + 62.0)
+
+  <svg class="arena" viewBox="-495 -430 990 860" role="group" aria-label="The ring">
+    <Venue/>
+    <g transform="scale({scale.to_fixed(3)})" key={session.game.puzzle.clues}>
+      for wrestler in @ring.wrestlers() { <Contender wrestler={wrestler}/> }
+      for bout in @ring.bouts() key (bout.first, bout.second) { <BoutMark bout={bout}/> }
+    </g>
+  </svg>
+}
+
+fn hat_state(wrestler: Wrestler) -> HatState {
+  wins = session.game.puzzle.wins_shown(wrestler) else return :open
+  if session.broken_clues.has(:wins(wrestler, wins)) { return :broken }
+  tally = session.game.tally(wrestler)
+  if tally.open == 0 and tally.won == wins { :met } else { :open }
+}
+
+view Contender(wrestler: Wrestler) {
+  game = session.game
+
+  <g
+    class="wrestler"
+    id="wrestler-{wrestler}"
+    transform="translate({spot(wrestler).text()})"
+    role="img"
+    aria-label={describe_wrestler(game, wrestler)}
+  >
+    <Figure
+      moves={game.notes.moves[wrestler]}
+      is_named={game.puzzle.is_named(wrestler)}
+      number={game.puzzle.wins_shown(wrestler)}
+      hat={hat_state(wrestler)}
+      complexion={wrestler * 7 % 11 % 3}
+    />
+  </g>
+}
+
+// An arrow from the winner to the loser, or an equals sign for a draw.
+view BoutMark(bout: Bout) {
+  outcome = session.game.outcome(bout.first, bout.second) else return
+  is_given = session.game.puzzle.result_shown(bout.first, bout.second) is not none
+  (first, second) = (spot(bout.first), spot(bout.second))
+  degrees = match outcome {
+    :win => first.degrees_to(second)
+    :loss => second.degrees_to(first)
+    :draw => 0.0
+  }
+
+  <g
+    class="bout"
+    class.given={is_given}
+    class.broken={session.broken_clues.any(clue => clue.is_result_of(bout))}
+    transform="translate({first.toward(second, 0.5).text()}) rotate({degrees.to_fixed(0)})"
+    role="img"
+    aria-label={describe_bout(session.game, bout)}
+  >
+    <circle r="10.5"/>
+    <path
+      d={if outcome == :draw { "M-4.5-2.8h9M-4.5 2.8h9" } else { "M-5.5 0H5M.5-5 5.5 0 .5 5" }}
+    />
+  </g>
+}

@@ -1,0 +1,44 @@
+// What the page calls things.
+import ./game { Game }
+import ./moves { Move, all_moves }
+import ./ring { Bout, Wrestler }
+
+const names: List<Text> = [
+  "Rosa", "Juana", "Elena", "Wara", "Carmen", "Silvia", "Nina", "Julia", "Marta", "Yola", "Benita",
+  "Dina", "Sara", "Reyna", "Alicia", "Leonor", "Flor", "Gloria", "Kantuta", "Irma", "Noelia",
+  "Olga", "Teresa", "Vilma", "Ximena", "Zulma", "Amalia", "Celia", "Delia", "Eva", "Frida", "Hilda",
+  "Inés", "Lidia", "Mery", "Nelly", "Paola",
+]
+
+pub fn name_of(wrestler: Wrestler) -> Text { names[wrestler] }
+
+// Joins words as in "a, b or c".
+pub fn series(words: [Text], conjunction: Str) -> Text {
+  last = words.last() else return ""
+  if words.size == 1 { return last }
+  "{words[..words.size - 1].join(", ")} {conjunction} {last}"
+}
+
+pub fn titles(moves: [Move], conjunction: Str) -> Text {
+  series(moves.map(move => "{move.title}"), conjunction)
+}
+
+// All that a wrestler's drawing shows, for someone who can't see it.
+pub fn describe_wrestler(game: Game, wrestler: Wrestler) -> Text {
+  moves = game.notes.moves[wrestler]
+  var text = "{name_of(wrestler)}: "
+  text += if moves == all_moves { "no move yet" } else { titles(moves.list(), "or") }
+  if game.puzzle.is_named(wrestler) { text += " (given)" }
+  if game.puzzle.wins_shown(wrestler) is some(wins) { text += ", {wins.with_noun("win", "wins")}" }
+  text
+}
+
+pub fn describe_bout(game: Game, bout: Bout) -> Text {
+  (first, second) = (name_of(bout.first), name_of(bout.second))
+  match game.outcome(bout.first, bout.second) {
+    some(:win) => "{first} beats {second}"
+    some(:loss) => "{second} beats {first}"
+    some(:draw) => "{first} draws with {second}"
+    none => "{first} meets {second}"
+  }
+}
