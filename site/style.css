@@ -22,6 +22,21 @@ body {
   color: var(--cream);
 }
 
+.panel {
+  display: grid;
+  gap: 0.6rem;
+  align-content: start;
+  padding: 0.9rem;
+  border: 1px solid var(--line);
+  border-radius: 16px;
+  background: var(--panel);
+  box-shadow: 0 10px 30px #0005;
+  z-index: 1;
+}
+.panel h2 { margin: 0; color: var(--gold); font-size: 1.15rem; font-weight: 700 }
+.panel p { margin: 0; font-size: 0.9rem; line-height: 1.4 }
+.panel hgroup p { color: var(--faint) }
+
 /* Each move has a color, and a deeper one for its ruffles. */
 .move-condor { --move: #b793ff; --deep: #7a4be0 }
 .move-puma { --move: #4fd889; --deep: #149a58 }

@@ -21,5 +21,15 @@ h1 {
 }
 h1 small { color: var(--cream); font-size: 0.62em; font-style: italic; text-transform: none; text-shadow: none }
 
-main { display: grid; grid-template-columns: minmax(0, 1fr); gap: 1.5rem; padding: 0 1.5rem 1rem }
-.stage { min-height: 0 }
+main {
+  display: grid;
+  grid-template:
+    "stage moves" auto
+    "stage ringside" minmax(0, 1fr)
+    / minmax(0, 1fr) 21.5rem;
+  gap: 0.75rem 1rem;
+  padding: 0 1.25rem 1rem;
+}
+
+.stage { grid-area: stage; min-height: 0 }
+.ringside { grid-area: ringside; align-self: start }

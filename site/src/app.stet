@@ -1,8 +1,16 @@
+import widgets/tooltips { Tooltips }
 import ./arena { Arena }
+import ./move_card { MoveCard }
+import ./tools { Tools }
 
 view Page() {
   <div class="page dark">
     <header><h1>"Everyone " <small>"in the"</small> " Ring"</h1></header>
-    <main><div class="stage"><Arena/></div></main>
+    <main>
+      <div class="stage"><Arena/></div>
+      <MoveCard/>
+      <section class="panel ringside"><Tools/></section>
+    </main>
+    <Tooltips/>
   </div>
 }

@@ -7,6 +7,17 @@
   -webkit-user-select: none;
 }
 
+/* The halo shows the focus, which is always on the selected wrestler. */
+.wrestler { cursor: pointer; outline: none; -webkit-tap-highlight-color: transparent }
+.halo { fill: transparent; transition: fill 0.15s }
+.wrestler:hover .halo { fill: #ffffff26 }
+.wrestler[aria-pressed="true"] .halo {
+  fill: #ffd76655;
+  stroke: var(--gold);
+  stroke-width: 3;
+}
+.wrestler[aria-pressed="true"] { --swirling: running }
+
 .bout { pointer-events: none }
 .bout circle { fill: none }
 .bout path {

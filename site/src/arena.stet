@@ -39,9 +39,15 @@ view Contender(wrestler: Wrestler) {
     class="wrestler"
     id="wrestler-{wrestler}"
     transform="translate({spot(wrestler).text()})"
-    role="img"
+    role="button"
+    tabindex={if wrestler == (session.selected else @ring.center()) { 0 } else { -1 }}
+    aria-pressed={session.selected == wrestler}
     aria-label={describe_wrestler(game, wrestler)}
+    on.click={session.select(wrestler)}
+    on.focus={session.select(wrestler)}
+    on.keydown.enter={session.select(wrestler)}
   >
+    <circle class="halo" r="48"/>
     <Figure
       moves={game.notes.moves[wrestler]}
       is_named={game.puzzle.is_named(wrestler)}

@@ -21,3 +21,8 @@ pub view Medal(move: Move, radius: F64) {
     <Emblem move={move} size={radius * 1.4}/>
   </g>
 }
+
+// A medal that stands by itself in a button or a line of text.
+pub view Badge(move: Move, ...svg) {
+  <svg viewBox="-11 -11 22 22" aria-hidden="true" ...><Medal move={move} radius={10.0}/></svg>
+}

@@ -5,6 +5,7 @@
 
 .shadow { fill: #0006 }
 .skirt { animation: twirl 0.9s cubic-bezier(0.2, 0.7, 0.3, 1) }
+.swirl { animation: swirl 9s linear infinite; animation-play-state: var(--swirling, paused) }
 .hem { fill: var(--deep) }
 .named .hem { stroke: var(--cream); stroke-width: 2.6 }
 .tier { fill: var(--move) }
@@ -29,4 +30,8 @@
 @keyframes twirl {
   from { rotate: -200deg; scale: 0.7 }
   50% { scale: 1.1 }
+}
+
+@keyframes swirl {
+  to { rotate: 360deg }
 }

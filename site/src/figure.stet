@@ -18,9 +18,11 @@ pub view Figure(moves: MoveSet, is_named: Bool, number: Int?, hat: HatState, com
     <circle class="shadow" cy="4" r="42"/>
     // A new key starts the twirl again whenever her move changes.
     <g class="skirt" key={move}>
-      <path class="hem" d={hem}/>
-      <path class="tier" d={tier}/>
-      <path class="folds" d={folds}/>
+      <g class="swirl">
+        <path class="hem" d={hem}/>
+        <path class="tier" d={tier}/>
+        <path class="folds" d={folds}/>
+      </g>
     </g>
     <Body/>
     <Hat number={number} state={hat}/>

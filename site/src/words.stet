@@ -42,3 +42,16 @@ pub fn describe_bout(game: Game, bout: Bout) -> Text {
     none => "{first} meets {second}"
   }
 }
+
+// How a wrestler's bouts stand, as in "Her hat says 3 wins. Bouts: 1 won, 3 open."
+pub fn describe_record(game: Game, wrestler: Wrestler) -> Text {
+  tally = game.tally(wrestler)
+  counts = [(tally.won, "won"), (tally.lost, "lost"), (tally.drawn, "drawn"), (tally.open, "open")]
+  parts = counts.filter(((count, _)) => count > 0).map(((count, word)) => "{count} {word}")
+  goal = match game.puzzle.wins_shown(wrestler) {
+    some(wins) => "Her hat says {wins.with_noun("win", "wins")}."
+    none => "Her hat has no number."
+  }
+
+  "{goal} Bouts: {parts.join(", ")}."
+}

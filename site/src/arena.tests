@@ -1,0 +1,47 @@
+import test_tabs { css }
+import ./playing { give, open_undercard }
+
+with test_tabs
+
+test "the ring shows each number, named move and known result" {
+  tab = open_undercard()
+  expect tab.count(css(".wrestler")) == 19
+  expect tab.texts(css(".hat text")).join("") == "2040044122031"
+  expect tab.count(css(".figure.named")) == 8 and tab.count(css(".bout.given")) == 7
+  expect tab.attribute(css("#wrestler-5"), "aria-label") == "Silvia: Lightning (given), 4 wins"
+  expect tab.count(css("#wrestler-5 .move-lightning")) == 1
+  expect tab.attribute(css("#wrestler-4"), "aria-label") == "Carmen: no move yet"
+}
+
+test "an arrow stands between two wrestlers, and points at the loser" {
+  tab = open_undercard()
+  leftward = css(`.bout[aria-label="Dina beats Benita"]`)
+  expect tab.attribute(leftward, "transform") == "translate(150.0 0.0) rotate(180)"
+  downward = css(`.bout[aria-label="Yola beats Reyna"]`)
+  expect tab.attribute(downward, "transform") == "translate(-25.0 43.3) rotate(120)"
+}
+
+test "a bout is drawn as soon as its result follows from the moves" {
+  tab = open_undercard()
+  draw = css(`.bout[aria-label="Rosa draws with Juana"]`)
+  expect tab.count(draw) == 0
+  give(tab, 1, "Condor")
+  expect tab.count(draw) == 1
+}
+
+test "a known result turns red while the moves contradict it" {
+  tab = open_undercard()
+  give(tab, 1, "Puma")
+  expect tab.attribute(css(".bout.broken"), "aria-label") == "Juana draws with Silvia"
+  tab.click("Lightning")
+  expect tab.count(css(".bout.broken")) == 0
+}
+
+test "a hat turns red once its number is out of reach" {
+  tab = open_undercard()
+  give(tab, 1, "Lightning")
+  give(tab, 9, "Lightning")
+  expect tab.count(css(".hat.broken")) == 0
+  give(tab, 6, "Lightning")
+  expect tab.count(css("#wrestler-5 .hat.broken")) == 1
+}

@@ -1,0 +1,59 @@
+// The card where the selected wrestler is given a move.
+import icons { Icon }
+import ./emblems { Badge }
+import ./moves { Move, all_moves, only }
+import ./session
+import ./words { describe_record, name_of }
+
+live candidates = if session.selected is some(wrestler) {
+  session.game.notes.moves[wrestler]
+} else {
+  all_moves
+}
+
+pub view MoveCard() {
+  <section class="panel move-card" aria-label="Moves">
+    <hgroup>
+      if session.selected is some(wrestler) {
+        <h2>
+          {name_of(wrestler)}
+          if session.game.puzzle.is_named(wrestler) { " " <small>"Her move is given"</small> }
+        </h2>
+        <p class="record">{describe_record(session.game, wrestler)}</p>
+      } else {
+        <h2>"Pick a wrestler"</h2>
+        <p class="record">"Anyone in a white skirt still needs her signature move."</p>
+      }
+    </hgroup>
+    <div class="moves">
+      for move in Move.all { <MoveColumn move={move}/> }
+    </div>
+  </section>
+}
+
+view MoveColumn(move: Move) {
+  is_chosen = @candidates == only(move)
+  is_crossed_out = not @candidates.has(move)
+
+  <div class="column move-{move.name}" class.crossed-out={is_crossed_out}>
+    <button
+      class="plain choose"
+      aria-pressed={is_chosen}
+      disabled={not session.can_mark}
+      on.click={session.choose(move)}
+    >
+      <Badge move={move} class="medal"/>
+      <span>{move.title}</span>
+    </button>
+    <button
+      class="plain cross"
+      aria-label="Cross out {move.title}"
+      data-tip="Cross out {move.title}"
+      aria-pressed={is_crossed_out}
+      disabled={not session.can_mark or is_chosen}
+      on.click={session.cross_out(move)}
+    >
+      <Icon name={icons.x}/>
+    </button>
+  </div>
+}

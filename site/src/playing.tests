@@ -1,0 +1,22 @@
+// Helpers for page tests. Most play the first undercard, which begins like this, with numbers from
+// hats and letters for the moves that are named. Wrestlers are numbered from 0, in reading order.
+//
+//        C    2    0
+//     T    .    L4   0
+//  V0   .    4    P    T
+//     4    1    V2   C2
+//        0    3    1
+import test_tabs { BrowserTab, css, open_tab }
+
+pub fn open_undercard() -> BrowserTab { open_tab("/") }
+
+pub fn pick(tab: BrowserTab, wrestler: Int) { tab.click(css("#wrestler-{wrestler}")) }
+
+pub fn give(tab: BrowserTab, wrestler: Int, move: Str) {
+  pick(tab, wrestler)
+  tab.click(move)
+}
+
+pub fn label_of(tab: BrowserTab, wrestler: Int) -> Text {
+  tab.attribute(css("#wrestler-{wrestler}"), "aria-label") else panic("every wrestler has a label")
+}
