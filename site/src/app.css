@@ -24,9 +24,9 @@ h1 small { color: var(--cream); font-size: 0.62em; font-style: italic; text-tran
 main {
   display: grid;
   grid-template:
-    "stage moves" auto
-    "stage ringside" minmax(0, 1fr)
-    / minmax(0, 1fr) 21.5rem;
+    "chart stage moves" auto
+    "chart stage ringside" minmax(0, 1fr)
+    / clamp(15rem, 20vw, 21rem) minmax(0, 1fr) clamp(19rem, 23vw, 23rem);
   gap: 0.75rem 1rem;
   padding: 0 1.25rem 1rem;
 }

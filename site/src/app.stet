@@ -1,5 +1,6 @@
 import widgets/tooltips { Tooltips }
 import ./arena { Arena }
+import ./chart_card { ChartCard }
 import ./move_card { MoveCard }
 import ./tools { Tools }
 
@@ -10,6 +11,7 @@ view Page() {
       <div class="stage"><Arena/></div>
       <MoveCard/>
       <section class="panel ringside"><Tools/></section>
+      <ChartCard/>
     </main>
     <Tooltips/>
   </div>

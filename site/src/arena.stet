@@ -4,7 +4,7 @@ import ./clues { Clue }
 import ./figure { Figure, HatState }
 import ./ring { Bout, Wrestler }
 import ./session
-import ./shapes { Point, pitch, position_of }
+import ./shapes { Point, arrow, equals_sign, pitch, position_of }
 import ./venue { Venue, mat_radius }
 import ./words { describe_bout, describe_wrestler }
 
@@ -78,8 +78,6 @@ view BoutMark(bout: Bout) {
     aria-label={describe_bout(session.game, bout)}
   >
     <circle r="10.5"/>
-    <path
-      d={if outcome == :draw { "M-4.5-2.8h9M-4.5 2.8h9" } else { "M-5.5 0H5M.5-5 5.5 0 .5 5" }}
-    />
+    <path d={if outcome == :draw { equals_sign } else { arrow }}/>
   </g>
 }

@@ -4,6 +4,13 @@ import ./moves { Move, MoveSet, no_moves, only }
 // How a bout ends, as one of its two wrestlers sees it.
 pub type Outcome = win | loss | draw
 
+// The chart has an entry for each two different moves.
+pub data Pairing { first: Move, second: Move }
+
+pub const pairings: List<Pairing> = Move.all.flat_map(first => {
+  Move.all.filter(second => Int(first) < Int(second)).map(second => Pairing { first, second })
+})
+
 // `victims` has the moves that each move beats.
 pub type Chart { victims: [MoveSet; 5] }
   claim every move: Move { not @beats(move, move) }

@@ -1,6 +1,5 @@
 .move-card { grid-area: moves }
 .record { min-height: 2.8em }
-h2 small { margin-left: 0.4em; color: var(--faint); font: 400 0.8rem var(--font-sans) }
 
 .moves { display: grid; grid-template-columns: repeat(5, minmax(0, 1fr)); gap: 5px }
 .column { display: grid; gap: 4px }

@@ -42,6 +42,10 @@ pub fn Notes.surely_beats(self, winner: Move, loser: Move) -> Bool {
   @may_beat(winner, loser) and not @may_beat(loser, winner)
 }
 
+pub fn Notes.sure_victims(self, move: Move) -> List<Move> {
+  Move.all.filter(other => @surely_beats(move, other))
+}
+
 // The chart's entry for two moves, if it's been filled in.
 pub fn Notes.winner_of(self, a: Move, b: Move) -> Move? {
   if @surely_beats(a, b) { a } else if @surely_beats(b, a) { b } else { none }

@@ -1,5 +1,6 @@
 // The game that's being played, and every way to change it.
 import extra/undo { History }
+import ./chart { Pairing }
 import ./game { Game }
 import ./levels { Billing }
 import ./moves { Move }
@@ -42,6 +43,8 @@ pub fn erase() {
   wrestler = @selected else return
   write(it => it.erase(wrestler))
 }
+
+pub fn cycle_entry(pairing: Pairing) { write(it => it.cycle_entry(pairing.first, pairing.second)) }
 
 pub fn undo_step() {
   if @can_undo { @history.undo(edit @game) }

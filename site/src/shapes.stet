@@ -7,6 +7,10 @@ pub data Point { x: F64, y: F64 }
 // Neighbors stand this far apart.
 pub const pitch = 100.0
 
+// The marks of a result, of which the arrow points to the right.
+pub const arrow = "M-5.5 0H5M.5-5 5.5 0 .5 5"
+pub const equals_sign = "M-4.5-2.8h9M-4.5 2.8h9"
+
 // An angle is in turns, clockwise from the right.
 pub fn polar(radius: F64, turns: F64) -> Point {
   Point { x: radius * (turns * tau).cos(), y: radius * (turns * tau).sin() }

@@ -1,4 +1,5 @@
 // What the page calls things.
+import ./chart { Pairing }
 import ./game { Game }
 import ./moves { Move, all_moves }
 import ./ring { Bout, Wrestler }
@@ -54,4 +55,12 @@ pub fn describe_record(game: Game, wrestler: Wrestler) -> Text {
   }
 
   "{goal} Bouts: {parts.join(", ")}."
+}
+
+pub fn describe_entry(game: Game, pairing: Pairing) -> Text {
+  (first, second) = (pairing.first, pairing.second)
+  winner = game.notes.winner_of(first, second) else return "{first.title} or {second.title}?"
+  loser = if winner == first { second } else { first }
+  given = if game.puzzle.is_charted(first, second) { " (given)" } else { "" }
+  "{winner.title} beats {loser.title}{given}"
 }
