@@ -33,7 +33,7 @@ body {
   box-shadow: 0 10px 30px #0005;
   z-index: 1;
 }
-.panel h2 { margin: 0; color: var(--gold); font-size: 1.15rem; font-weight: 700 }
+.panel h2 { margin: 0; color: var(--gold); font: 700 1.15rem / 1.4 var(--font-heading) }
 .panel h2 small { margin-left: 0.4em; color: var(--faint); font: 400 0.8rem var(--font-sans) }
 .panel p { margin: 0; font-size: 0.9rem; line-height: 1.4 }
 .panel hgroup p { color: var(--faint) }

@@ -1,12 +1,16 @@
 import widgets/tooltips { Tooltips }
 import ./arena { Arena }
 import ./chart_card { ChartCard }
+import ./match_picker { MatchPicker }
 import ./move_card { MoveCard }
 import ./tools { Tools }
 
 view Page() {
   <div class="page dark">
-    <header><h1>"Everyone " <small>"in the"</small> " Ring"</h1></header>
+    <header>
+      <h1>"Everyone " <small>"in the"</small> " Ring"</h1>
+      <MatchPicker/>
+    </header>
     <main>
       <div class="stage"><Arena/></div>
       <MoveCard/>

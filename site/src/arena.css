@@ -19,16 +19,16 @@
 .wrestler[aria-pressed="true"] { --swirling: running }
 
 .bout { pointer-events: none }
-.bout circle { fill: none }
+.bout circle { fill: #12263f; scale: 0.75 }
 .bout path {
   fill: none;
   stroke: #cfe4f7;
   stroke-width: 2.2;
   stroke-linecap: round;
   stroke-linejoin: round;
-  scale: 0.8;
+  scale: 0.75;
 }
-.bout.given circle { fill: var(--cream); stroke: var(--ink); stroke-width: 1.5 }
+.bout.given circle { fill: var(--cream); stroke: var(--ink); stroke-width: 1.5; scale: 1 }
 .bout.given path { stroke: var(--ink); stroke-width: 2.6; scale: 1 }
 .bout.broken circle { fill: #c40f28; stroke: #fff; stroke-dasharray: 3 2 }
 .bout.broken path { stroke: #fff }

@@ -8,7 +8,7 @@
 .line.filled .tip { fill: var(--move); stroke: none }
 
 .entry { cursor: pointer; outline: none; -webkit-tap-highlight-color: transparent }
-.entry[aria-disabled="true"] { cursor: default }
+.entry[aria-disabled="true"] { cursor: default; opacity: 1 }
 .reach { fill: transparent }
 .disk { fill: #3d2a5e; stroke: #a892d4; stroke-width: 1.5; transition: fill 0.15s }
 .entry text { fill: var(--cream); font: 700 17px var(--font-sans); text-anchor: middle }

@@ -1,4 +1,5 @@
 // The levels, and how a puzzle is named.
+import json { Json }
 import ./ring { Radius }
 
 // The middle columns say how many clues of each kind the setter gives.
@@ -16,3 +17,18 @@ pub type MatchNumber = Int where 1 <= it <= last_match
 
 // The same billing always gets the same puzzle, so it can be saved or sent to a friend.
 pub data Billing { level: Level, number: MatchNumber }
+Billing is Json
+Level is Json
+
+// How a billing is written in an address, as in "warm_up-3".
+pub fn Billing.code(self) -> Text { "{@level.name}-{@number}" }
+
+pub fn Billing.from_code(code: Str) -> Billing? {
+  (name, some(digits)) = code.cut('-') else return none
+  Billing { level: try Level.from_name(name), number: try MatchNumber.of(try digits.to_int()) }
+}
+
+// The match that's so many further on at the same level, if there is one.
+pub fn Billing.plus(self, matches: Int) -> Billing? {
+  Billing { level: @level, number: try MatchNumber.of(@number + matches) }
+}

@@ -17,7 +17,7 @@
 .column button:enabled:hover { border-color: var(--move); background: #ffffff1c }
 .column button:disabled { opacity: 0.6 }
 
-.column .choose { gap: 3px; padding: 7px 0 5px; font-size: 0.72rem; font-weight: 600 }
+.column .choose { gap: 3px; padding: 7px 0 5px; font-size: 0.68rem; font-weight: 600 }
 .column .choose[aria-pressed="true"] { opacity: 1; border-color: var(--move); box-shadow: 0 0 0 2px var(--move) }
 .medal { width: 2.4rem; height: 2.4rem; transition: opacity 0.15s, filter 0.15s }
 .crossed-out .medal { opacity: 0.4; filter: grayscale(0.7) }

@@ -1,4 +1,5 @@
 // The five signature moves, and sets of them.
+import json { Json }
 
 pub table Move | title: Str {
   condor       | "Condor"
@@ -10,6 +11,7 @@ pub table Move | title: Str {
 
 // One bit for each move, since the setter tries a great many of these.
 pub data MoveSet { bits: u8 } where bits < 32
+MoveSet is Json
 
 pub const no_moves = MoveSet { bits: 0 }
 pub const all_moves = MoveSet { bits: 31 }

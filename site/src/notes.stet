@@ -1,5 +1,6 @@
 // What someone knows so far, as the moves and the chart entries that they haven't ruled out. The
 // player, the setter and the hints all keep their working in this form.
+import json { Json }
 import ./chart { Outcome, same_victims }
 import ./clues { Answer }
 import ./moves { Move, MoveSet, all_moves, fills, only, set_of_one }
@@ -17,6 +18,7 @@ pub fn Guess.is_true_of(self, answer: Answer) -> Bool {
 
 // `moves` has what each wrestler may use, and `victims` has what each move may beat.
 pub data Notes { moves: List<MoveSet>, victims: [MoveSet; 5] }
+Notes is Json
 
 pub fn Notes.blank(ring: Ring) -> Notes {
   claim result.moves.size == ring.size()

@@ -8,7 +8,7 @@
 //        0    3    1
 import test_tabs { BrowserTab, css, open_tab }
 
-pub fn open_undercard() -> BrowserTab { open_tab("/") }
+pub fn open_undercard() -> BrowserTab { open_tab("/?match=undercard-1") }
 
 pub fn pick(tab: BrowserTab, wrestler: Int) { tab.click(css("#wrestler-{wrestler}")) }
 

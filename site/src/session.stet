@@ -1,13 +1,19 @@
 // The game that's being played, and every way to change it.
+import router
+import storage
 import extra/undo { History }
 import ./chart { Pairing }
 import ./game { Game }
 import ./levels { Billing }
 import ./moves { Move }
+import ./progress { Progress }
 import ./ring { Wrestler }
-import ./setter { set_puzzle }
 
-pub var game = Game(set_puzzle(Billing { level: :undercard, number: 1 }))
+live saved = storage.slot("progress", Progress(), on.outside_change: hear_other_tab())
+pub live progress = @saved.value
+
+pub var billing = addressed_billing() else @progress.latest()
+pub var game = @progress.game_of(@billing)
 pub var selected: Wrestler? = none
 var history = History<Game>.new()
 
@@ -19,6 +25,38 @@ pub live can_redo = @history.can_redo() and not @is_solved
 pub live can_mark =
   not @is_solved and @selected is some(chosen) and not @game.puzzle.is_named(chosen)
 
+fn addressed_billing() -> Billing? { Billing.from_code(try router.query("match")) }
+
+pub fn go_to(wanted: Billing) {
+  if wanted != @billing { router.step("?match={wanted.code()}") }
+}
+
+// The address always names the match, so that it can be sent to a friend, and Back works.
+task follow_address {
+  restart on router.url
+
+  wanted = addressed_billing() else return router.replace("?match={@billing.code()}")
+  if wanted != @billing {
+    (@billing, @game, @selected) = (wanted, @progress.game_of(wanted), none)
+    @history.clear()
+  }
+
+  @saved.change(it => it.visit(wanted))
+}
+
+fn save() {
+  (played, latest) = (copy @billing, copy @game)
+  @saved.change(it => it.keep(played, latest))
+}
+
+// If another tab has written on this match, then Undo here mustn't wipe out its work.
+fn hear_other_tab() {
+  notes = @progress.notes_of(@billing) else return
+  if notes == @game.notes { return }
+  @game.resume(notes)
+  @history.clear()
+}
+
 pub fn select(wrestler: Wrestler) { @selected = wrestler }
 
 // Makes one step that Undo can take back. A ring that's solved stays as it is.
@@ -27,6 +65,14 @@ fn write(change: fn(edit Game)) {
   change(edit changed)
   if @is_solved or changed == @game { return }
   @history.record(replace(edit @game, changed))
+  save()
+}
+
+pub fn start_over() {
+  fresh = Game(copy @game.puzzle)
+  if fresh == @game { return }
+  @history.record(replace(edit @game, fresh))
+  save()
 }
 
 pub fn choose(move: Move) {
@@ -47,9 +93,15 @@ pub fn erase() {
 pub fn cycle_entry(pairing: Pairing) { write(it => it.cycle_entry(pairing.first, pairing.second)) }
 
 pub fn undo_step() {
-  if @can_undo { @history.undo(edit @game) }
+  if @can_undo {
+    @history.undo(edit @game)
+    save()
+  }
 }
 
 pub fn redo_step() {
-  if @can_redo { @history.redo(edit @game) }
+  if @can_redo {
+    @history.redo(edit @game)
+    save()
+  }
 }

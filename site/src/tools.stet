@@ -22,6 +22,7 @@ pub view Tools() {
       disabled={not session.can_mark}
       on.click={session.erase()}
     />
+    <Tool label="Start over" icon={icons.rotate_ccw} on.click={session.start_over()}/>
   </div>
 }
 

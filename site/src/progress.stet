@@ -1,0 +1,49 @@
+// What the browser keeps between visits.
+import json { Json }
+import ./game { Game }
+import ./levels { Billing, Level }
+import ./notes { Notes }
+import ./setter { set_puzzle }
+
+pub type Progress {
+  // The match last opened at each level, with the latest at the end.
+  recent: List<Billing> = [],
+  // The notes on each match that has been begun, by its code.
+  sheets: Map<Text, Notes> = Map(),
+  // A match stays here even if it's started over.
+  solved: List<Billing> = [],
+}
+
+pub Progress is Json
+
+pub fn Progress.new() -> Progress { Progress {} }
+
+pub fn Progress.latest(self) -> Billing { @recent.last() else @latest_at(:warm_up) }
+
+pub fn Progress.latest_at(self, level: Level) -> Billing {
+  @recent.first_where(billing => billing.level == level) else Billing { level, number: 1 }
+}
+
+pub fn Progress.visit(edit self, billing: Billing) {
+  @recent.retain(other => other.level != billing.level)
+  @recent.push(billing)
+}
+
+pub fn Progress.keep(edit self, billing: Billing, game: Game) {
+  @sheets[billing.code()] = game.notes
+  if game.is_solved() and not @has_solved(billing) { @solved.push(billing) }
+}
+
+pub fn Progress.notes_of(self, billing: Billing) -> Notes? { @sheets.get(billing.code()) }
+
+pub fn Progress.game_of(self, billing: Billing) -> Game {
+  var game = Game(set_puzzle(billing))
+  if @notes_of(billing) is some(notes) { game.resume(notes) }
+  game
+}
+
+pub fn Progress.has_solved(self, billing: Billing) -> Bool { @solved.has(billing) }
+
+pub fn Progress.solved_at(self, level: Level) -> Int {
+  @solved.count(billing => billing.level == level)
+}

@@ -1,0 +1,84 @@
+import test_tabs { css, open_tab, wait }
+import ./playing { give, label_of, open_undercard, pick }
+
+with test_tabs
+
+test "a first visit opens the first warm-up, and so does an address that names no match" {
+  tab = open_tab(each("/", "/?match=undercard-0"))
+  expect tab.count(css(".wrestler")) == 7 and tab.address() == "/?match=warm_up-1"
+  expect tab.is_disabled("Previous match")
+}
+
+test "each level has its own ring, and remembers which match it was on" {
+  tab = open_tab("/")
+  tab.click("Title night")
+  tab.click("Next match")
+  expect tab.count(css(".wrestler")) == 37 and tab.is_visible("No. 2")
+  tab.click("Main event")
+  expect tab.count(css(".wrestler")) == 19 and tab.is_visible("No. 1")
+  tab.click("Title night")
+  expect tab.address() == "/?match=title_night-2"
+  tab.back()
+  expect tab.count(css(".wrestler")) == 19
+}
+
+test "the selection and Undo don't follow the player to another match" {
+  tab = open_undercard()
+  give(tab, 18, "Puma")
+  tab.click("Warm-up")
+  expect tab.is_visible("Pick a wrestler") and tab.is_disabled("Undo")
+  tab.click("Undercard")
+  expect label_of(tab, 18) == "Kantuta: Puma, 1 win"
+}
+
+test "moves, pencil marks and the chart are there on the next visit" {
+  tab = open_undercard()
+  give(tab, 4, "Puma")
+  pick(tab, 8)
+  tab.click("Cross out Puma")
+  tab.click("Condor or Twister?")
+  tab.click("Puma or Twister?")
+  tab.click("Undo")
+  tab.close()
+
+  later = open_tab("/")
+  expect label_of(later, 4) == "Carmen: Puma"
+  expect label_of(later, 8) == "Marta: Condor, Lightning, Twister or Volcano"
+  expect later.is_visible("Condor beats Twister") and later.is_visible("Puma or Twister?")
+}
+
+test "starting over can be undone" {
+  tab = open_undercard()
+  give(tab, 4, "Puma")
+  tab.click("Start over")
+  expect label_of(tab, 4) == "Carmen: no move yet"
+  tab.click("Undo")
+  expect label_of(tab, 4) == "Carmen: Puma"
+}
+
+test "two tabs on one match share their work, and Undo doesn't wipe out the other's" {
+  (one, other) = (open_undercard(), open_undercard())
+  give(one, 4, "Puma")
+  give(other, 8, "Twister")
+  wait(1s)
+  expect label_of(one, 8) == "Marta: Twister" and label_of(other, 4) == "Carmen: Puma"
+  expect one.is_disabled("Undo")
+}
+
+test "a tab on another match leaves this one alone" {
+  (one, other) = (open_undercard(), open_tab("/?match=undercard-2"))
+  give(one, 4, "Puma")
+  other.click("Next match")
+  wait(1s)
+  expect one.is_visible("No. 1") and label_of(one, 4) == "Carmen: Puma"
+  expect not one.is_disabled("Undo")
+}
+
+test "the game can be played when what was saved is damaged, or nothing can be saved" {
+  tab = open_undercard()
+  tab.store(:local, "progress", `{"recent": 7}`)
+  tab.reload()
+  tab.set_storage_full(true)
+  give(tab, 4, "Puma")
+  expect label_of(tab, 4) == "Carmen: Puma"
+}
