@@ -1,12 +1,13 @@
 import widgets/tooltips { Tooltips }
 import ./arena { Arena }
 import ./chart_card { ChartCard }
+import ./keyboard
 import ./match_picker { MatchPicker }
 import ./move_card { MoveCard }
 import ./tools { Tools }
 
 view Page() {
-  <div class="page dark">
+  <div class="page dark" on.keydown={keyboard.press(event)}>
     <header>
       <h1>"Everyone " <small>"in the"</small> " Ring"</h1>
       <MatchPicker/>

@@ -1,6 +1,7 @@
 // The card where the selected wrestler is given a move.
 import icons { Icon }
 import ./emblems { Badge }
+import ./keyboard { keys_for }
 import ./moves { Move, all_moves, only }
 import ./session
 import ./words { describe_record, name_of }
@@ -38,6 +39,8 @@ view MoveColumn(move: Move) {
   <div class="column move-{move.name}" class.crossed-out={is_crossed_out}>
     <button
       class="plain choose"
+      data-tip="Use {move.title}"
+      data-tip-keys={keys_for(move).0}
       aria-pressed={is_chosen}
       disabled={not session.can_mark}
       on.click={session.choose(move)}
@@ -49,6 +52,7 @@ view MoveColumn(move: Move) {
       class="plain cross"
       aria-label="Cross out {move.title}"
       data-tip="Cross out {move.title}"
+      data-tip-keys={keys_for(move).1.upper_ascii()}
       aria-pressed={is_crossed_out}
       disabled={not session.can_mark or is_chosen}
       on.click={session.cross_out(move)}

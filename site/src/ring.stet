@@ -76,3 +76,19 @@ pub fn Ring.bouts(self) -> List<Bout> {
 
   bouts
 }
+
+pub type Direction = left | right | up | down
+
+// The neighbor in that direction, or the same wrestler at the ropes. No one stands straight above
+// or below, so a path zigzags, leaning right from even rows and left from odd ones.
+pub fn Ring.step(self, wrestler: Wrestler, direction: Direction) -> Wrestler {
+  row = @places[wrestler].row
+  ahead = @neighbors[wrestler].filter(other => match direction {
+    :left => @places[other].row == row and other < wrestler
+    :right => @places[other].row == row and other > wrestler
+    :up => @places[other].row < row
+    :down => @places[other].row > row
+  })
+
+  (if row % 2 == 0 { ahead.last() } else { ahead.first() }) else wrestler
+}

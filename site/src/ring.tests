@@ -14,3 +14,10 @@ test "a corner has three neighbors, a side has four and the middle has six" {
   expect ring.neighbors[6] == [2, 5, 10, 11]
   expect ring.neighbors[ring.center()] == [4, 5, 8, 10, 13, 14]
 }
+
+test "steps go straight across, zigzag up and down, and stop at the ropes" {
+  ring = Ring(2)
+  expect ring.step(9, :left) == 8 and ring.step(9, :right) == 10
+  expect ring.step(1, :down) == 5 and ring.step(5, :down) == 9 and ring.step(9, :up) == 5
+  expect ring.step(6, :right) == 6 and ring.step(1, :up) == 1 and ring.step(11, :up) == 6
+}

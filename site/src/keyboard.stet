@@ -1,0 +1,59 @@
+// The keyboard's shortcuts.
+import widgets/shortcuts { Command, Keys, Listener }
+import ./moves { Move }
+import ./ring { Direction }
+import ./session
+
+pub type Action = choose(Move) | cross_out(Move) | step(Direction) | erase | undo | redo
+
+// The keys lie as the buttons do, with each move's cross under it.
+pub table keys_for(move: Move) -> (Keys, Keys) {
+  :condor    => ("1", "q")
+  :puma      => ("2", "w")
+  :lightning => ("3", "e")
+  :twister   => ("4", "r")
+  :volcano   => ("5", "t")
+}
+
+const move_commands: List<Command<Action>> = Move.all.flat_map(move => [
+  Command { id: Action.choose(move), label: move.title, keys: keys_for(move).0 },
+  Command { id: Action.cross_out(move), label: "Cross out {move.title}", keys: keys_for(move).1 },
+])
+
+const other_commands: List<Command<Action>> = [
+  Command { id: :step(:left), label: "Wrestler to the left", keys: "left" },
+  Command { id: :step(:right), label: "Wrestler to the right", keys: "right" },
+  Command { id: :step(:up), label: "Wrestler above", keys: "up" },
+  Command { id: :step(:down), label: "Wrestler below", keys: "down" },
+  Command { id: :erase, label: "Erase", keys: "backspace" },
+  Command { id: :undo, label: "Undo", keys: "mod+z" },
+  Command { id: :redo, label: "Redo", keys: "mod+shift+z" },
+]
+
+pub const commands = move_commands + other_commands
+
+var listener = Listener()
+
+pub fn press(event: KeyEvent) {
+  wanted = @listener.press(event, commands) else return
+  match wanted {
+    // A key that's held down would otherwise switch its move on and off.
+    :choose(_) | :cross_out(_) if event.repeat => return
+    :choose(move) => session.choose(move)
+    :cross_out(move) => session.cross_out(move)
+    :step(direction) => step(direction)
+    :erase => session.erase()
+    :undo => session.undo_step()
+    :redo => session.redo_step()
+  }
+}
+
+fn step(direction: Direction) {
+  next = match session.selected {
+    some(wrestler) => session.game.puzzle.ring.step(wrestler, direction)
+    none => session.game.puzzle.ring.center()
+  }
+
+  session.select(next)
+  Window.focus("wrestler-{next}")
+}
