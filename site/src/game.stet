@@ -3,7 +3,7 @@ import ./chart { Outcome }
 import ./clues { Answer, Clue }
 import ./deduce { could_hold }
 import ./moves { Move, MoveSet, all_moves, no_moves, only }
-import ./notes { Notes, complete_notes_admit_one_answer }
+import ./notes { Guess, Notes, complete_notes_admit_one_answer }
 import ./puzzle { Puzzle }
 import ./ring { Wrestler }
 
@@ -84,11 +84,18 @@ pub fn Game.cross_out(edit self, wrestler: Wrestler, move: Move) {
 
 pub fn Game.erase(edit self, wrestler: Wrestler) { @mark(wrestler, all_moves) }
 
-fn Game.write_entry(edit self, a: Move, b: Move, winner: Move?) {
+pub fn Game.write_entry(edit self, a: Move, b: Move, winner: Move?) {
   if a == b or @puzzle.is_charted(a, b) { return }
   (of_a, of_b) = (@notes.victims[Int(a)], @notes.victims[Int(b)])
   @notes.victims[Int(a)] = if winner == b { of_a.minus(b) } else { of_a.plus(b) }
   @notes.victims[Int(b)] = if winner == a { of_b.minus(a) } else { of_b.plus(a) }
+}
+
+pub fn Game.rule_out(edit self, guess: Guess) {
+  match guess {
+    :uses(wrestler, move) => @mark(wrestler, @notes.moves[wrestler].minus(move))
+    :beats(winner, loser) => @write_entry(winner, loser, loser)
+  }
 }
 
 // Steps an entry of the chart from blank to "a beats b", to "b beats a", and back to blank.

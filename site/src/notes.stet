@@ -70,6 +70,13 @@ pub fn Notes.outcome(self, wrestler: Wrestler, rival: Wrestler) -> Outcome? {
   none
 }
 
+pub fn Notes.allow(self, guess: Guess) -> Bool {
+  match guess {
+    :uses(wrestler, move) => @moves[wrestler].has(move)
+    :beats(winner, loser) => @may_beat(winner, loser)
+  }
+}
+
 // Whether a guess is still in doubt: it hasn't been ruled out, and nor have all of its rivals.
 pub fn Notes.is_open(self, guess: Guess) -> Bool {
   match guess {
