@@ -53,3 +53,10 @@ test "hints lead to the answer from anything that a player has written" (
   for _ in 0..60 { follow(edit game, next_hint(game) else break) }
   expect game.is_solved()
 }
+
+test "the easier levels open with a bout between two named wrestlers" {
+  billing = Billing { level: each(Level.warm_up, Level.undercard), number: each(1..=4) }
+  game = Game(set_puzzle(billing))
+  :step(step) = next_hint(game) else panic("there's no step")
+  expect step.effort(game) == 1
+}

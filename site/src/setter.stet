@@ -28,7 +28,12 @@ pub fn set_puzzle(billing: Billing) -> Puzzle {
   loop {
     draft = polish(edit rng, ring, billing.level) else continue
     clues = draft.clues(ring)
-    if billing.level.needs_pencil and deduce_at_sight(ring, clues).are_complete() { continue }
+    if billing.level.needs_pencil {
+      if deduce_at_sight(ring, clues).are_complete() { continue }
+    } else if not draft.has_easy_opening() {
+      continue
+    }
+
     return Puzzle.of(copy ring, clues, copy draft.answer) else continue
   }
 }
@@ -97,6 +102,17 @@ fn Draft.solve(self, ring: Ring, level: Level) -> Notes {
 fn Draft.is_varied(self) -> Bool {
   Move.all.all(move => @answer.moves.has(move))
     and Move.all.count(move => @named.any(wrestler => @answer.moves[wrestler] == move)) >= 4
+}
+
+// A known bout between two named wrestlers gives away a blank entry of the chart.
+fn Draft.has_easy_opening(self) -> Bool {
+  @bouts.any(bout => {
+    (first, second) = (@answer.moves[bout.first], @answer.moves[bout.second])
+    is_news = first != second
+      and not @charted.has(:charted(first, second))
+      and not @charted.has(:charted(second, first))
+    is_news and @named.has(bout.first) and @named.has(bout.second)
+  })
 }
 
 // A blank in the chart counts double, since it holds up the whole ring.
