@@ -13,7 +13,7 @@
   --cream: #fff4dc;
   --faint: #c3b3dc;
   --gold: #ffd766;
-  --alarm: #ff5d5d;
+  --marked: #ff8fdc;
   --good: #7df0b0;
 }
 

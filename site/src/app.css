@@ -32,4 +32,3 @@ main {
 }
 
 .stage { grid-area: stage; min-height: 0 }
-.ringside { grid-area: ringside; align-self: start }

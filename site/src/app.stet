@@ -4,7 +4,7 @@ import ./chart_card { ChartCard }
 import ./keyboard
 import ./match_picker { MatchPicker }
 import ./move_card { MoveCard }
-import ./tools { Tools }
+import ./ringside { Ringside }
 
 view Page() {
   <div class="page dark" on.keydown={keyboard.press(event)}>
@@ -15,7 +15,7 @@ view Page() {
     <main>
       <div class="stage"><Arena/></div>
       <MoveCard/>
-      <section class="panel ringside"><Tools/></section>
+      <Ringside/>
       <ChartCard/>
     </main>
     <Tooltips/>

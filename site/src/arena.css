@@ -17,6 +17,7 @@
   stroke-width: 3;
 }
 .wrestler[aria-pressed="true"] { --swirling: running }
+.wrestler.marked .halo { stroke: var(--marked); stroke-width: 4 }
 
 .bout { pointer-events: none }
 .bout circle { fill: #12263f; scale: 0.75 }
@@ -32,3 +33,8 @@
 .bout.given path { stroke: var(--ink); stroke-width: 2.6; scale: 1 }
 .bout.broken circle { fill: #c40f28; stroke: #fff; stroke-dasharray: 3 2 }
 .bout.broken path { stroke: #fff }
+.bout.marked circle { stroke: var(--marked); stroke-width: 4 }
+
+.name-tag { pointer-events: none }
+.name-tag rect { fill: var(--marked) }
+.name-tag text { fill: var(--ink); font: 700 10px var(--font-sans); text-anchor: middle }

@@ -1,12 +1,12 @@
 // The ring, with its wrestlers and the results of their bouts.
 import ./chart { Outcome }
-import ./clues { Clue }
+import ./coach
 import ./figure { Figure, HatState }
 import ./ring { Bout, Wrestler }
 import ./session
 import ./shapes { Point, arrow, equals_sign, pitch, position_of }
 import ./venue { Venue, mat_radius }
-import ./words { describe_bout, describe_wrestler }
+import ./words { describe_bout, describe_wrestler, name_of }
 
 live ring = session.game.puzzle.ring
 
@@ -21,6 +21,9 @@ pub view Arena() {
     <g transform="scale({scale.to_fixed(3)})" key={session.game.puzzle.clues}>
       for wrestler in @ring.wrestlers() { <Contender wrestler={wrestler}/> }
       for bout in @ring.bouts() key (bout.first, bout.second) { <BoutMark bout={bout}/> }
+      for wrestler in @ring.wrestlers() {
+        if coach.marks_wrestler(wrestler) { <NameTag wrestler={wrestler}/> }
+      }
     </g>
   </svg>
 }
@@ -37,6 +40,7 @@ view Contender(wrestler: Wrestler) {
 
   <g
     class="wrestler"
+    class.marked={coach.marks_wrestler(wrestler)}
     id="wrestler-{wrestler}"
     transform="translate({spot(wrestler).text()})"
     role="button"
@@ -58,6 +62,14 @@ view Contender(wrestler: Wrestler) {
   </g>
 }
 
+// Hints speak of wrestlers by name.
+view NameTag(wrestler: Wrestler) {
+  <g class="name-tag" transform="translate({spot(wrestler).text()})" aria-hidden="true">
+    <rect x="-21" y="38" width="42" height="14" rx="7"/>
+    <text y="48.5">{name_of(wrestler)}</text>
+  </g>
+}
+
 // An arrow from the winner to the loser, or an equals sign for a draw.
 view BoutMark(bout: Bout) {
   outcome = session.game.outcome(bout.first, bout.second) else return
@@ -72,6 +84,7 @@ view BoutMark(bout: Bout) {
   <g
     class="bout"
     class.given={is_given}
+    class.marked={coach.clues.any(clue => clue.is_result_of(bout))}
     class.broken={session.broken_clues.any(clue => clue.is_result_of(bout))}
     transform="translate({first.toward(second, 0.5).text()}) rotate({degrees.to_fixed(0)})"
     role="img"

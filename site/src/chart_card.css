@@ -16,12 +16,14 @@
 .entry.filled .disk { fill: var(--move); stroke: var(--panel) }
 .entry.given .disk { stroke: var(--cream); stroke-width: 3.5 }
 .entry:hover:not([aria-disabled="true"]) .reach { fill: #ffffff30 }
+.entry.marked .reach { stroke: var(--marked); stroke-width: 5 }
 .entry:focus-visible .reach { stroke: var(--gold); stroke-width: 3 }
 
 ul { display: grid; gap: 2px; margin: 0; padding: 0; list-style: none }
 li { display: flex; align-items: center; gap: 0.35rem; margin: 0; padding: 3px 5px; border-radius: 8px; font-size: 0.9rem }
 b { color: var(--move) }
 .verb { flex: 1; color: var(--faint); line-height: 1 }
+li.marked { box-shadow: inset 0 0 0 2px var(--marked) }
 li.broken { background: #8e1024 }
 li.broken :is(b, .verb) { color: #fff }
 .pip { flex: none; width: 1.6rem; height: 1.6rem }

@@ -1,5 +1,6 @@
 // The chart, drawn as a star with a line for each entry, and again as a list.
 import ./chart { Pairing, pairings }
+import ./coach
 import ./emblems { Badge, Medal }
 import ./moves { Move }
 import ./session
@@ -70,6 +71,7 @@ view Entry(pairing: Pairing) {
     class="entry move-{winner?.name else "unknown"}"
     class.filled={winner is not none}
     class.given={is_given}
+    class.marked={coach.subject == :entry(pairing)}
     id="entry-{pairing.first.name}-{pairing.second.name}"
     transform="translate({from.toward(to, 0.5).text()})"
     role="button"
@@ -94,7 +96,11 @@ view VictimsRow(move: Move) {
   victims = session.game.notes.sure_victims(move)
   is_broken = session.broken_clues.has(:two_each(move))
 
-  <li class="move-{move.name}" class.broken={is_broken}>
+  <li
+    class="move-{move.name}"
+    class.broken={is_broken}
+    class.marked={coach.clues.has(:two_each(move))}
+  >
     <Badge move={move} class="pip"/>
     <b>{move.title}</b>
     <span class="verb">

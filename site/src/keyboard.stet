@@ -1,10 +1,11 @@
 // The keyboard's shortcuts.
 import widgets/shortcuts { Command, Keys, Listener }
+import ./coach
 import ./moves { Move }
 import ./ring { Direction }
 import ./session
 
-pub type Action = choose(Move) | cross_out(Move) | step(Direction) | erase | undo | redo
+pub type Action = choose(Move) | cross_out(Move) | step(Direction) | erase | undo | redo | hint
 
 // The keys lie as the buttons do, with each move's cross under it.
 pub table keys_for(move: Move) -> (Keys, Keys) {
@@ -26,6 +27,7 @@ const other_commands: List<Command<Action>> = [
   Command { id: :step(:up), label: "Wrestler above", keys: "up" },
   Command { id: :step(:down), label: "Wrestler below", keys: "down" },
   Command { id: :erase, label: "Erase", keys: "backspace" },
+  Command { id: :hint, label: "Hint, and then more of it", keys: "h" },
   Command { id: :undo, label: "Undo", keys: "mod+z" },
   Command { id: :redo, label: "Redo", keys: "mod+shift+z" },
 ]
@@ -43,6 +45,7 @@ pub fn press(event: KeyEvent) {
     :cross_out(move) => session.cross_out(move)
     :step(direction) => step(direction)
     :erase => session.erase()
+    :hint => if not event.repeat { coach.go_on() }
     :undo => session.undo_step()
     :redo => session.redo_step()
   }

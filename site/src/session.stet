@@ -4,6 +4,7 @@ import storage
 import extra/undo { History }
 import ./chart { Pairing }
 import ./game { Game }
+import ./hints { Hint, follow }
 import ./levels { Billing }
 import ./moves { Move }
 import ./progress { Progress }
@@ -91,6 +92,8 @@ pub fn erase() {
 }
 
 pub fn cycle_entry(pairing: Pairing) { write(it => it.cycle_entry(pairing.first, pairing.second)) }
+
+pub fn follow_hint(hint: Hint) { write(it => follow(edit it, hint)) }
 
 pub fn undo_step() {
   if @can_undo {

@@ -3,7 +3,7 @@ import icons { Drawing, Icon }
 import ./session
 
 pub view Tools() {
-  <div class="row tools">
+  <div class="tools">
     <Tool
       label="Undo"
       icon={icons.undo_2}

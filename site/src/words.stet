@@ -1,5 +1,5 @@
 // What the page calls things.
-import ./chart { Pairing }
+import ./chart { Pairing, pairings }
 import ./game { Game }
 import ./moves { Move, all_moves }
 import ./ring { Bout, Wrestler }
@@ -63,4 +63,22 @@ pub fn describe_entry(game: Game, pairing: Pairing) -> Text {
   loser = if winner == first { second } else { first }
   given = if game.puzzle.is_charted(first, second) { " (given)" } else { "" }
   "{winner.title} beats {loser.title}{given}"
+}
+
+// What's left to do, or else what's wrong.
+pub fn describe_standing(game: Game) -> Text {
+  broken = game.broken_clues().size
+  if broken > 0 {
+    return "{broken.with_noun("clue", "clues")} can’t be met as things stand. Look for the red marks."
+  }
+
+  wrestlers = game.notes.moves.count(moves => moves.size() > 1)
+  arrows = pairings.count(pairing => game.notes.winner_of(pairing.first, pairing.second) is none)
+  var left = List<Text>()
+  if wrestlers > 0 { left.push(wrestlers.with_noun("wrestler", "wrestlers")) }
+  if arrows > 0 {
+    left.push("{arrows.with_noun("arrow", "arrows")} of the chart")
+  }
+
+  if left.is_empty() { "Solved!" } else { "{series(left, "and")} to go." }
 }

@@ -1,0 +1,28 @@
+import ./hints { follow, next_hint }
+import ./levels { Billing, Level }
+import ./samples { small_puzzle }
+import ./setter { set_puzzle }
+
+test "a number is explained by how far short it would fall, or how far over" {
+  var game = Game(small_puzzle())
+  game.choose(3, :condor)
+  game.cycle_entry(:puma, :twister)
+
+  // Elena is a Twister, whose neighbors are two Condors and Silvia.
+  expect argument(game, :wins(2, 3), [:uses(5, :puma), :uses(5, :twister)])
+    == "Elena’s hat says 3. If Silvia used Puma or Twister, Elena would win at most 2."
+  expect argument(game, :wins(2, 1), [:beats(:twister, :condor)])
+    == "Elena’s hat says 1. If Twister beat Condor, Elena would win at least 2."
+  game.choose(5, :twister)
+  expect trouble(game.notes, game.puzzle.ring, 2, 1)
+    == "couldn’t win exactly 1, whichever two moves she beats"
+}
+
+test "every hint on the way to an answer can be put into words" {
+  var game = Game(set_puzzle(Billing { level: each(Level.all), number: each(1..=3) }))
+  while next_hint(game) is some(hint) {
+    :step(step) = hint else panic("a hint led to a mistake")
+    expect explanation(game, step).size == step.clues().size + 1
+    follow(edit game, hint)
+  }
+}

@@ -1,0 +1,55 @@
+import test_tabs { css }
+import ./playing { give, label_of, open_undercard }
+
+with test_tabs
+
+test "the standing counts what's left, or else the clues that are broken" {
+  tab = open_undercard()
+  expect tab.is_visible("11 wrestlers and 8 arrows of the chart to go.")
+  give(tab, 1, "Lightning")
+  tab.click("Condor or Twister?")
+  expect tab.is_visible("10 wrestlers and 7 arrows of the chart to go.")
+
+  // Dina's victory needs Twister to beat Puma, and Nina is left with no way to avoid a win.
+  tab.click("Puma or Twister?")
+  expect tab.is_visible("2 clues can’t be met as things stand. Look for the red marks.")
+}
+
+test "a hint says where to look, then why, and is then written in as a step that can be undone" {
+  tab = open_undercard()
+  tab.click("Hint")
+  expect tab.texts(css(".hint p"))
+    == ["The arrow between Puma and Twister follows from what’s marked in pink."]
+  expect tab.texts(css(".name-tag")) == ["Benita", "Dina"]
+  expect tab.attribute(css(".bout.marked"), "aria-label") == "Dina beats Benita"
+  expect tab.attribute(css(".entry.marked"), "aria-label") == "Puma or Twister?"
+  tab.click("Why?")
+  expect tab.texts(css(".hint p"))
+    == ["Dina beats Benita, and that’s Twister against Puma.", "So Twister beats Puma."]
+  tab.click("Write it in")
+  expect tab.is_visible("Twister beats Puma") and tab.count(css(".marked")) == 0
+  tab.click("Undo")
+  expect tab.is_visible("Puma or Twister?") and tab.is_visible("Hint")
+}
+
+test "a hint goes when the player closes it, writes something or changes match" {
+  tab = open_undercard()
+  for press in ["Close the hint", "Condor or Twister?", "Warm-up"] {
+    tab.click("Hint")
+    expect tab.count(css(".hint")) == 1
+    tab.click(press)
+    expect tab.count(css(".hint")) == 0 and tab.count(css(".marked")) == 0
+  }
+}
+
+test "a hint points out a mistake before anything else" {
+  tab = open_undercard()
+  give(tab, 1, "Puma")
+  tab.press("h")
+  expect tab.texts(css(".hint p")) == ["Juana’s move isn’t right."]
+  tab.click("Erase it")
+  expect label_of(tab, 1) == "Juana: no move yet, 2 wins"
+  tab.click("Cross out Lightning")
+  tab.click("Hint")
+  expect tab.texts(css(".hint p")) == ["Juana’s real move has been crossed out."]
+}
