@@ -22,6 +22,10 @@ body {
   color: var(--cream);
 }
 
+.page button.primary { background: var(--gold); color: var(--ink); font-weight: 700 }
+.page button:not([class]) { background: var(--line); color: var(--cream) }
+.page button.primary:enabled:hover, .page button:not([class]):hover { filter: brightness(1.12) }
+
 .panel {
   display: grid;
   gap: 0.6rem;

@@ -4,7 +4,9 @@ import ./chart_card { ChartCard }
 import ./keyboard
 import ./match_picker { MatchPicker }
 import ./move_card { MoveCard }
+import ./result_card { ResultCard }
 import ./ringside { Ringside }
+import ./session
 
 view Page() {
   <div class="page dark" on.keydown={keyboard.press(event)}>
@@ -14,7 +16,7 @@ view Page() {
     </header>
     <main>
       <div class="stage"><Arena/></div>
-      <MoveCard/>
+      if session.is_solved { <ResultCard/> } else { <MoveCard/> }
       <Ringside/>
       <ChartCard/>
     </main>

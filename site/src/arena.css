@@ -7,17 +7,7 @@
   -webkit-user-select: none;
 }
 
-/* The halo shows the focus, which is always on the selected wrestler. */
-.wrestler { cursor: pointer; outline: none; -webkit-tap-highlight-color: transparent }
-.halo { fill: transparent; transition: fill 0.15s }
-.wrestler:hover .halo { fill: #ffffff26 }
-.wrestler[aria-pressed="true"] .halo {
-  fill: #ffd76655;
-  stroke: var(--gold);
-  stroke-width: 3;
-}
-.wrestler[aria-pressed="true"] { --swirling: running }
-.wrestler.marked .halo { stroke: var(--marked); stroke-width: 4 }
+.arena.solved { --swirling: running }
 
 .bout { pointer-events: none }
 .bout circle { fill: #12263f; scale: 0.75 }
@@ -35,6 +25,10 @@
 .bout.broken path { stroke: #fff }
 .bout.marked circle { stroke: var(--marked); stroke-width: 4 }
 
-.name-tag { pointer-events: none }
-.name-tag rect { fill: var(--marked) }
-.name-tag text { fill: var(--ink); font: 700 10px var(--font-sans); text-anchor: middle }
+.burst { fill: var(--gold); stroke: #fff; stroke-width: 1.5; opacity: 0; animation: burst 0.7s ease-out }
+
+@keyframes burst {
+  from { opacity: 1; scale: 0.3 }
+  40% { opacity: 1; scale: 1.25 }
+  to { opacity: 0; scale: 1.5 }
+}

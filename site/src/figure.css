@@ -25,6 +25,8 @@
 .hat .band { fill: none; stroke: var(--move); stroke-width: 1.8 }
 .hat text { fill: #fff; font: 800 23px var(--font-sans); text-anchor: middle }
 .hat.met text { fill: var(--good) }
+.hat.golden path { fill: var(--gold); stroke-width: 2 }
+.hat.golden text { fill: var(--ink) }
 .hat.broken path { fill: #c40f28; stroke: #fff; stroke-dasharray: 3 2; stroke-width: 1.4 }
 
 @keyframes twirl {

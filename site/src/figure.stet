@@ -9,7 +9,7 @@ const folds = pleats(32.5, 14)
 const arms = "M-23-13Q-27 0-12 1M23-13Q27 0 12 1"
 
 // How the number on a hat compares with the bouts around it.
-pub type HatState = open | met | broken
+pub type HatState = open | met | broken | golden
 
 pub view Figure(moves: MoveSet, is_named: Bool, number: Int?, hat: HatState, complexion: Int) {
   move = moves.single()

@@ -23,7 +23,9 @@ pub view MoveCard() {
         <p class="record">{describe_record(session.game, wrestler)}</p>
       } else {
         <h2>"Pick a wrestler"</h2>
-        <p class="record">"Anyone in a white skirt still needs her signature move."</p>
+        <p class="record">
+          "Then choose her signature move, or cross out those that she can’t use."
+        </p>
       }
     </hgroup>
     <div class="moves">

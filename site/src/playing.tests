@@ -20,3 +20,8 @@ pub fn give(tab: BrowserTab, wrestler: Int, move: Str) {
 pub fn label_of(tab: BrowserTab, wrestler: Int) -> Text {
   tab.attribute(css("#wrestler-{wrestler}"), "aria-label") else panic("every wrestler has a label")
 }
+
+// Presses the hint's key until the wave starts.
+pub fn solve_by_hints(tab: BrowserTab) {
+  while tab.count(css(".result-card")) == 0 { tab.press("h") }
+}

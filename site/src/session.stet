@@ -3,6 +3,7 @@ import router
 import storage
 import extra/undo { History }
 import ./chart { Pairing }
+import ./finale
 import ./game { Game }
 import ./hints { Hint, follow }
 import ./levels { Billing }
@@ -40,6 +41,7 @@ task follow_address {
   if wanted != @billing {
     (@billing, @game, @selected) = (wanted, @progress.game_of(wanted), none)
     @history.clear()
+    finale.stop()
   }
 
   @saved.change(it => it.visit(wanted))
@@ -56,6 +58,7 @@ fn hear_other_tab() {
   if notes == @game.notes { return }
   @game.resume(notes)
   @history.clear()
+  finale.stop()
 }
 
 pub fn select(wrestler: Wrestler) { @selected = wrestler }
@@ -67,6 +70,10 @@ fn write(change: fn(edit Game)) {
   if @is_solved or changed == @game { return }
   @history.record(replace(edit @game, changed))
   save()
+  if @is_solved {
+    @selected = none
+    finale.play()
+  }
 }
 
 pub fn start_over() {
@@ -74,6 +81,7 @@ pub fn start_over() {
   if fresh == @game { return }
   @history.record(replace(edit @game, fresh))
   save()
+  finale.stop()
 }
 
 pub fn choose(move: Move) {

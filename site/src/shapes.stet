@@ -27,6 +27,8 @@ pub fn Point.toward(self, other: Point, share: F64) -> Point {
   Point { x: @x + (other.x - @x) * share, y: @y + (other.y - @y) * share }
 }
 
+pub fn Point.minus(self, other: Point) -> Point { Point { x: @x - other.x, y: @y - other.y } }
+
 pub fn Point.degrees_to(self, other: Point) -> F64 {
   (other.y - @y).atan2(other.x - @x) * 360.0 / tau
 }
@@ -35,6 +37,15 @@ pub fn Point.text(self) -> Text { "{@x.to_fixed(1)} {@y.to_fixed(1)}" }
 
 pub fn hexagon_corners(radius: F64) -> List<Point> {
   List.filled_by(6, corner => polar(radius, F64(corner) / 6.0))
+}
+
+// The points of a polygon, for the flash of a bout and the rays around a champion.
+pub fn starburst(radius: F64, points: Size) -> Text {
+  corners = List.filled_by(2 * points, i => {
+    polar(if i % 2 == 0 { radius } else { radius * 0.6 }, F64(i) / F64(2 * points)).text()
+  })
+
+  corners.join(" ")
 }
 
 pub fn hexagon(radius: F64) -> Text {

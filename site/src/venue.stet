@@ -3,7 +3,7 @@ import ./shapes { hexagon, hexagon_corners }
 
 pub const mat_radius = 440.0
 
-pub view Venue() {
+pub view Venue(is_cheering: Bool) {
   <defs>
     <radialGradient id="spotlight">
       <stop offset="0" stop-color="#27557a"/>
@@ -12,7 +12,7 @@ pub view Venue() {
   </defs>
 
   // Each row of the crowd is one dotted line.
-  <g class="crowd">
+  <g class="crowd" class.cheering={is_cheering}>
     for row in 0..3 {
       <path class="row-{row}" pathLength="600" d={hexagon(mat_radius + 78.0 + 36.0 * F64(row))}/>
     }

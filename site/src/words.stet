@@ -2,7 +2,9 @@
 import ./chart { Pairing, pairings }
 import ./game { Game }
 import ./moves { Move, all_moves }
+import ./puzzle { Puzzle }
 import ./ring { Bout, Wrestler }
+import ./wave { champions, most_wins }
 
 const names: List<Text> = [
   "Rosa", "Juana", "Elena", "Wara", "Carmen", "Silvia", "Nina", "Julia", "Marta", "Yola", "Benita",
@@ -81,4 +83,11 @@ pub fn describe_standing(game: Game) -> Text {
   }
 
   if left.is_empty() { "Solved!" } else { "{series(left, "and")} to go." }
+}
+
+pub fn describe_champions(puzzle: Puzzle) -> Text {
+  winners = champions(puzzle).map(name_of)
+  wins = most_wins(puzzle).with_noun("win", "wins")
+  if winners.size == 1 { return "{winners[0]} takes the golden hat, with {wins}." }
+  "{series(winners, "and")} take golden hats, with {wins} each."
 }

@@ -1,0 +1,25 @@
+/* The halo shows the focus, which is always on the selected wrestler. */
+.wrestler { cursor: pointer; outline: none; -webkit-tap-highlight-color: transparent }
+.halo { fill: transparent; transition: fill 0.15s }
+.wrestler:hover .halo { fill: #ffffff26 }
+.wrestler[aria-pressed="true"] .halo {
+  fill: #ffd76655;
+  stroke: var(--gold);
+  stroke-width: 3;
+}
+.wrestler[aria-pressed="true"] { --swirling: running }
+.wrestler.marked .halo { stroke: var(--marked); stroke-width: 4 }
+
+.glory { fill: var(--cream); animation: glory 0.6s ease-out }
+
+.stance { transition: 0.22s cubic-bezier(0.3, 1.5, 0.6, 1); transition-property: translate, scale, rotate }
+.stance.losing { scale: 0.86; rotate: -22deg }
+.stance.winning { scale: 1.2; rotate: 8deg }
+
+.name-tag { pointer-events: none }
+.name-tag rect { fill: var(--marked) }
+.name-tag text { fill: var(--ink); font: 700 10px var(--font-sans); text-anchor: middle }
+
+@keyframes glory {
+  from { scale: 0.5; rotate: -60deg }
+}

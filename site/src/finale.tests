@@ -1,0 +1,103 @@
+import test_tabs { BrowserTab, css, wait }
+import ./playing { give, label_of, open_undercard, pick, solve_by_hints }
+
+with test_tabs
+
+// The first undercard's answer, and each wrestler's wins.
+//
+//       C L P          2 2 0
+//      T P L P        3 1 4 0
+//     V P L P T      0 1 4 2 2
+//      T P V C        4 1 2 2
+//       P T T          0 3 1
+const final_hats = "2203140014224122031"
+
+fn hats(tab: BrowserTab) -> Text { tab.texts(css(".hat text")).join("") }
+
+fn fill_ring(tab: BrowserTab) {
+  for wrestler in [1, 9] { give(tab, wrestler, "Lightning") }
+  for wrestler in [2, 4, 6, 8, 13, 16] { give(tab, wrestler, "Puma") }
+  for wrestler in [12, 17, 18] { give(tab, wrestler, "Twister") }
+}
+
+fn fill_chart(tab: BrowserTab) {
+  for entry in ["condor-twister", "puma-volcano", "lightning-twister"] {
+    tab.click(css("#entry-{entry}"))
+  }
+
+  for entry in [
+    "condor-puma", "condor-volcano", "puma-lightning", "puma-twister", "lightning-volcano",
+  ] {
+    for _ in 0..2 { tab.click(css("#entry-{entry}")) }
+  }
+}
+
+test "the wave waits for both the ring and the chart, and then crosses from left to right" {
+  tab = open_undercard()
+  fill_ring(tab)
+  expect tab.is_visible("8 arrows of the chart to go.") and tab.count(css(".result-card")) == 0
+  fill_chart(tab)
+  expect hats(tab) == "0".repeat(19) and tab.count(css(".bout")) == 0
+
+  // The Volcano in the left corner loses to the Twisters above and below her.
+  wait(1s)
+  expect hats(tab) == "0001000000001000000" and tab.count(css(".bout .burst")) == 2
+  expect tab.count(css("#wrestler-7 .losing")) == 1 and tab.count(css(".winning")) == 2
+
+  wait(7s)
+  expect hats(tab) == final_hats and tab.count(css(".bout")) == 42
+  expect tab.is_visible("Silvia, Yola and Sara take golden hats, with 4 wins each.")
+  expect tab.count(css(".hat.golden")) == 3 and tab.count(css("#wrestler-12 .golden")) == 1
+}
+
+test "a hat's number turns green once all of her bouts are settled and agree with it" {
+  tab = open_undercard()
+  fill_chart(tab)
+  expect tab.count(css("#wrestler-7 .hat.met")) == 0
+  give(tab, 8, "Puma")
+  give(tab, 12, "Twister")
+  expect tab.count(css("#wrestler-7 .hat.met")) == 1 and tab.count(css(".hat.met")) == 1
+}
+
+test "a full ring with one wrong move isn't celebrated" {
+  tab = open_undercard()
+  fill_ring(tab)
+  give(tab, 16, "Condor")
+  fill_chart(tab)
+  expect tab.count(css(".result-card")) == 0 and tab.count(css("#wrestler-16 .hat.broken")) == 1
+  give(tab, 16, "Puma")
+  expect tab.count(css(".result-card")) == 1
+}
+
+test "the wave can be skipped and watched again, and a solved ring can't be spoiled" {
+  tab = open_undercard()
+  solve_by_hints(tab)
+  tab.click("Skip to the end")
+  pick(tab, 4)
+  for key in ["1", "backspace", "ctrl+z", "h"] { tab.press(key) }
+  tab.press_in(css("#entry-condor-puma"), "enter")
+  expect hats(tab) == final_hats and label_of(tab, 4) == "Carmen: Puma"
+  tab.click("Watch again")
+  expect hats(tab) == "0".repeat(19)
+}
+
+test "leaving or starting over in the middle of the wave ends it" {
+  tab = open_undercard()
+  solve_by_hints(tab)
+  wait(2s)
+  tab.click(each("Warm-up", "Start over"))
+  first = hats(tab)
+  wait(2s)
+  expect hats(tab) == first and tab.count(css(".burst")) == 0 and tab.is_visible("Pick a wrestler")
+}
+
+test "a solved match earns one star, and is still solved when it's opened again" {
+  tab = open_undercard()
+  solve_by_hints(tab)
+  tab.click("Start over")
+  tab.click("Undo")
+  tab.reload()
+  expect tab.texts(css(".levels small")) == ["★1"] and hats(tab) == final_hats
+  tab.click("Next ring")
+  expect tab.address() == "/?match=undercard-2" and tab.is_visible("Pick a wrestler")
+}

@@ -1,0 +1,1 @@
+.result-card { grid-area: moves; border-color: var(--gold) }

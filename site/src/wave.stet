@@ -1,0 +1,36 @@
+// Once a ring is solved, its bouts play out in a wave from left to right, a column to a beat.
+import ./puzzle { Puzzle }
+import ./ring { Ring, Wrestler }
+
+// How far across the ring a wrestler stands, in half steps from the middle.
+fn across(ring: Ring, wrestler: Wrestler) -> Int {
+  2 * Int(ring.places[wrestler].column) + ring.places[wrestler].row
+}
+
+// The beat on which two neighbors meet. The first is 1.
+pub fn beat_of(ring: Ring, a: Wrestler, b: Wrestler) -> Int {
+  across(ring, a) + across(ring, b) + 4 * Int(ring.radius)
+}
+
+pub fn last_beat(ring: Ring) -> Int { 8 * Int(ring.radius) - 1 }
+
+// Those whom a wrestler meets on this beat.
+pub fn rivals_on(ring: Ring, wrestler: Wrestler, beat: Int) -> List<Wrestler> {
+  ring.neighbors[wrestler].filter(rival => beat_of(ring, wrestler, rival) == beat)
+}
+
+// How many bouts a wrestler has won by the end of this beat.
+pub fn wins_by(puzzle: Puzzle, wrestler: Wrestler, beat: Int) -> Int {
+  puzzle.ring.neighbors[wrestler].count(rival => {
+    beat_of(puzzle.ring, wrestler, rival) <= beat and puzzle.answer.outcome(wrestler, rival) == :win
+  })
+}
+
+pub fn most_wins(puzzle: Puzzle) -> Int {
+  puzzle.ring.wrestlers().map(wrestler => puzzle.answer.wins(puzzle.ring, wrestler)).max() else 0
+}
+
+pub fn champions(puzzle: Puzzle) -> List<Wrestler> {
+  most = most_wins(puzzle)
+  puzzle.ring.wrestlers().filter(wrestler => puzzle.answer.wins(puzzle.ring, wrestler) == most)
+}
