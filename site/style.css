@@ -18,7 +18,7 @@
 }
 
 body {
-  background: radial-gradient(ellipse at 35% 45%, #43205c, var(--night) 70%) fixed var(--night);
+  background: var(--night);
   color: var(--cream);
 }
 

@@ -1,11 +1,10 @@
 .page {
   display: grid;
-  grid-template-rows: auto minmax(0, 1fr);
-  height: 100dvh;
-  min-height: 40rem;
+  grid-template: auto 1fr / minmax(0, 1fr);
+  min-height: 100dvh;
   overflow: clip;
   color: var(--cream);
-  background: none;
+  background: radial-gradient(ellipse at 50% 50dvh, #43205c, var(--night) 70%);
 }
 
 header { display: flex; align-items: center; gap: 0.5rem 1.5rem; padding: 0.75rem 1.5rem; z-index: 1 }
@@ -25,10 +24,12 @@ main {
   display: grid;
   grid-template:
     "chart stage moves" auto
-    "chart stage ringside" minmax(0, 1fr)
+    "chart stage ringside" auto
+    "chart stage rules" 1fr
     / clamp(15rem, 20vw, 21rem) minmax(0, 1fr) clamp(19rem, 23vw, 23rem);
   gap: 0.75rem 1rem;
   padding: 0 1.25rem 1rem;
 }
 
-.stage { grid-area: stage; min-height: 0 }
+.stage { grid-area: stage; height: max(100dvh - 5rem, 30rem) }
+.extras { display: flex }

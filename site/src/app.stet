@@ -1,3 +1,4 @@
+import icons
 import widgets/tooltips { Tooltips }
 import ./arena { Arena }
 import ./chart_card { ChartCard }
@@ -6,20 +7,29 @@ import ./match_picker { MatchPicker }
 import ./move_card { MoveCard }
 import ./result_card { ResultCard }
 import ./ringside { Ringside }
+import ./rules_card { HelpDialog, RulesCard }
 import ./session
+import ./tools { Tool }
 
 view Page() {
+  var shows_help = false
+
   <div class="page dark" on.keydown={keyboard.press(event)}>
     <header>
       <h1>"Everyone " <small>"in the"</small> " Ring"</h1>
       <MatchPicker/>
+      <div class="extras">
+        <Tool label="How to play" icon={icons.circle_help} on.click={@shows_help = true}/>
+      </div>
     </header>
     <main>
       <div class="stage"><Arena/></div>
       if session.is_solved { <ResultCard/> } else { <MoveCard/> }
       <Ringside/>
       <ChartCard/>
+      <RulesCard/>
     </main>
+    if @shows_help { <HelpDialog on.close={@shows_help = false}/> }
     <Tooltips/>
   </div>
 }

@@ -1,4 +1,4 @@
-.ringside { grid-area: ringside; align-self: start; max-height: 100%; overflow-y: auto }
+.ringside { grid-area: ringside }
 
 .bar { display: flex; flex-wrap: wrap; align-items: center; justify-content: space-between; gap: 0.3rem }
 .standing { color: var(--faint) }

@@ -1,0 +1,14 @@
+.rules-card { grid-area: rules; align-self: start }
+
+.legend { display: grid; gap: 0.5rem; margin: 0; padding: 0; list-style: none }
+.legend li { display: flex; align-items: center; gap: 0.6rem; margin: 0 }
+.legend svg { flex: none; width: 3rem; height: 3rem }
+.legend p { margin: 0; color: var(--faint); font-size: 0.86rem }
+.legend b { color: var(--cream) }
+
+.mark circle { fill: var(--cream) }
+.mark path { fill: none; stroke: var(--ink); stroke-width: 2.6; stroke-linecap: round; stroke-linejoin: round }
+
+.help { border: 1px solid var(--line); background: var(--panel); color: var(--cream) }
+.help h2 { outline: none; color: var(--gold); font: 700 1.4rem var(--font-heading) }
+.help .legend { margin-block: 0.8rem }

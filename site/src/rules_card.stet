@@ -1,0 +1,74 @@
+// The rules: in short beside the ring, and in full in a dialog.
+import widgets/dialog { Dialog }
+import widgets/shortcuts
+import ./figure { Figure }
+import ./keyboard
+import ./moves { only }
+import ./shapes { arrow, equals_sign }
+
+pub view RulesCard() {
+  <section class="panel rules-card" aria-label="Reading the ring">
+    <h2>"Reading the ring"</h2>
+    <Legend/>
+  </section>
+}
+
+view Legend() {
+  <ul class="legend">
+    <li>
+      <svg viewBox="-45 -45 90 90" aria-hidden="true">
+        <Figure
+          moves={only(:twister)}
+          is_named={false}
+          number={some(3)}
+          hat={:open}
+          complexion={0}
+        />
+      </svg>
+      <p>"She uses one move on every neighbor. Her hat says " <b>"how many she beats."</b></p>
+    </li>
+    <li>
+      <Mark outline={arrow}/>
+      <p>
+        "An arrow "
+        <b>"points at the loser."</b>
+        " That pair of moves ends the same way everywhere."
+      </p>
+    </li>
+    <li>
+      <Mark outline={equals_sign}/>
+      <p><b>"Matching moves draw,"</b> " and no others do. A draw isn’t a win."</p>
+    </li>
+  </ul>
+}
+
+view Mark(outline: Str) {
+  <svg class="mark" viewBox="-17 -17 34 34" aria-hidden="true">
+    <circle r="10.5"/>
+    <path d={outline}/>
+  </svg>
+}
+
+pub view HelpDialog(on.close) {
+  <Dialog class="help" aria-label="How to play" on.close={on.close()}>
+    <h2 tabindex="-1" autofocus>"How to play"</h2>
+    <p>
+      "Give every wrestler her signature move, and fill in the chart of which move beats which. "
+      "Each move beats two others and loses to two, but the chart changes from ring to ring."
+    </p>
+    <Legend/>
+    <p>
+      "Colored skirts with a white hem are given, and so are the results in white circles. "
+      "The small dark ones follow from what you’ve written. Every ring has one answer, and none "
+      "takes guessing, though Main event and Title night call for crossing moves out."
+    </p>
+    <p>
+      "A good start is a result between two colored skirts, since it gives you an arrow of the chart."
+    </p>
+    <details>
+      <summary>"Keys"</summary>
+      <shortcuts.Sheet commands={keyboard.commands}/>
+    </details>
+    <footer><button class="primary" on.click={on.close()}>"Back to the ring"</button></footer>
+  </Dialog>
+}
