@@ -7,7 +7,15 @@
   background: radial-gradient(ellipse at 50% 50dvh, #43205c, var(--night) 70%);
 }
 
-header { display: flex; align-items: center; gap: 0.5rem 1.5rem; padding: 0.75rem 1.5rem; z-index: 1 }
+/* Its background hides the crowd, which spills out of the ring's drawing. */
+header {
+  display: flex;
+  align-items: center;
+  gap: 0.5rem 1rem;
+  padding: 0.75rem 1.25rem;
+  background: linear-gradient(var(--night) 75%, transparent);
+  z-index: 1;
+}
 
 h1 {
   margin: 0;
@@ -19,6 +27,8 @@ h1 {
   white-space: nowrap;
 }
 h1 small { color: var(--cream); font-size: 0.62em; font-style: italic; text-transform: none; text-shadow: none }
+
+.tagline { flex: 1; margin: 0; color: var(--faint); font-size: 0.85rem; line-height: 1.25 }
 
 main {
   display: grid;
@@ -33,3 +43,50 @@ main {
 
 .stage { grid-area: stage; height: max(100dvh - 5rem, 30rem) }
 .extras { display: flex }
+
+/* On a tablet or a small window, the chart goes under the moves. */
+@media (width < 70rem) {
+  main {
+    grid-template:
+      "stage moves" auto
+      "stage ringside" auto
+      "stage chart" auto
+      "stage rules" 1fr
+      / minmax(0, 1fr) 22rem;
+  }
+
+  .stage { position: sticky; top: 0.5rem; height: calc(100dvh - 7.5rem) }
+
+  /* The title and the buttons take the first row, and the choice of match takes the second. */
+  header { flex-wrap: wrap; column-gap: 0.5rem }
+  header::after { content: ""; flex: 0 0 100%; margin-top: -0.5rem }
+}
+
+@media (width < 70rem) and (orientation: portrait) {
+  main {
+    grid-template:
+      "stage stage" auto
+      "moves chart" auto
+      "ringside chart" auto
+      "rules chart" 1fr
+      / minmax(0, 1fr) minmax(0, 1fr);
+  }
+
+  .stage { position: static; height: min(82vw, 56dvh) }
+}
+
+@media (width < 40rem) {
+  header { gap: 0.4rem 0; padding: 0.5rem 0.6rem 0.2rem }
+  header::after { display: none }
+  h1 { flex: 1; font-size: 1.1rem }
+  .tagline { order: 2; font-size: 0.8rem }
+
+  main {
+    grid-template: "stage" "moves" "ringside" "chart" "rules" 1fr / minmax(0, 1fr);
+    gap: 0.5rem;
+    padding: 0 0.6rem 1rem;
+  }
+
+  /* The corner posts may run off the screen, to leave the wrestlers more room. */
+  .stage { position: static; height: 94vw; margin-inline: calc(-0.6rem - 4vw) }
+}

@@ -17,6 +17,7 @@ view Page() {
   <div class="page dark" on.keydown={keyboard.press(event)}>
     <header>
       <h1>"Everyone " <small>"in the"</small> " Ring"</h1>
+      <p class="tagline">"Give each wrestler her move, and find out which move beats which."</p>
       <MatchPicker/>
       <div class="extras">
         <Tool label="How to play" icon={icons.circle_help} on.click={@shows_help = true}/>

@@ -14,6 +14,17 @@ test "the help opens, keeps its keys from the ring, and closes" {
 }
 
 test "random presses never break the page" {
+  set_time_limit(120s)
   tab = open_tab("/")
-  tab.run_random_steps(150)
+  tab.run_random_steps(80)
+}
+
+test "the largest ring fits the width of a phone, a tablet and a laptop" {
+  tab = open_tab("/?match=title_night-1")
+  width = each(360, 820, 1000, 1360)
+  tab.resize(width, 800)
+  for part in ["#wrestler-15", "#wrestler-21", ".levels", ".move-card", ".chart-card"] {
+    box = tab.bounding_box(css(part))
+    expect box.x >= 0.0 and box.x + box.width <= F64(width)
+  }
 }

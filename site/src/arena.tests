@@ -6,7 +6,7 @@ with test_tabs
 test "the ring shows each number, named move and known result" {
   tab = open_undercard()
   expect tab.count(css(".wrestler")) == 19
-  expect tab.texts(css(".hat text")).join("") == "2040044122031"
+  expect tab.texts(css(".arena .hat text")).join("") == "2040044122031"
   expect tab.count(css(".figure.named")) == 8 and tab.count(css(".bout.given")) == 7
   expect tab.attribute(css("#wrestler-5"), "aria-label") == "Silvia: Lightning (given), 4 wins"
   expect tab.count(css("#wrestler-5 .move-lightning")) == 1

@@ -28,3 +28,7 @@ li.broken { background: #8e1024 }
 li.broken :is(b, .verb) { color: #fff }
 .pip { flex: none; width: 1.6rem; height: 1.6rem }
 .blank { border: 1.5px dashed #8a74b5; border-radius: 50%; scale: 0.9 }
+
+@media (width < 70rem) {
+  .star { max-width: 17rem; justify-self: center }
+}

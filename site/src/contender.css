@@ -17,8 +17,8 @@
 .stance.winning { scale: 1.2; rotate: 8deg }
 
 .name-tag { pointer-events: none }
-.name-tag rect { fill: var(--marked) }
-.name-tag text { fill: var(--ink); font: 700 10px var(--font-sans); text-anchor: middle }
+.name-tag rect { fill: var(--marked); stroke: var(--ink); stroke-width: 0.8 }
+.name-tag text { fill: var(--ink); font: 700 9.5px var(--font-sans); text-anchor: middle }
 
 @keyframes glory {
   from { scale: 0.5; rotate: -60deg }

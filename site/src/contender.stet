@@ -83,10 +83,10 @@ fn hat_state(wrestler: Wrestler) -> HatState {
   if tally.open == 0 and tally.won == wins { :met } else { :open }
 }
 
-// Hints speak of wrestlers by name.
+// Hints speak of wrestlers by name, so those in a hint wear theirs as a belt.
 pub view NameTag(wrestler: Wrestler) {
   <g class="name-tag" transform="translate({spot(wrestler).text()})" aria-hidden="true">
-    <rect x="-21" y="38" width="42" height="14" rx="7"/>
-    <text y="48.5">{name_of(wrestler)}</text>
+    <rect x="-20" y="0" width="40" height="12" rx="6"/>
+    <text y="9.2">{name_of(wrestler)}</text>
   </g>
 }

@@ -12,7 +12,7 @@ with test_tabs
 //       P T T          0 3 1
 const final_hats = "2203140014224122031"
 
-fn hats(tab: BrowserTab) -> Text { tab.texts(css(".hat text")).join("") }
+fn hats(tab: BrowserTab) -> Text { tab.texts(css(".arena .hat text")).join("") }
 
 fn fill_ring(tab: BrowserTab) {
   for wrestler in [1, 9] { give(tab, wrestler, "Lightning") }

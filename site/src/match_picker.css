@@ -24,3 +24,13 @@
 .number { display: flex; align-items: center; font-weight: 600; white-space: nowrap }
 .number span { display: flex; gap: 0.2rem; align-items: center; justify-content: center; min-width: 3.2rem }
 .number span :global(svg) { color: var(--good) }
+
+@media (width < 70rem) {
+  .levels { order: 1; margin: 0 }
+  .number { order: 3; margin-left: auto }
+}
+
+@media (width < 40rem) {
+  .levels { flex: 1 0 100% }
+  .levels button { padding-inline: 0.3rem; font-size: 0.8rem }
+}

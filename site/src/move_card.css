@@ -2,7 +2,7 @@
 .record { min-height: 2.8em }
 
 .moves { display: grid; grid-template-columns: repeat(5, minmax(0, 1fr)); gap: 5px }
-.column { display: grid; gap: 4px }
+.column { display: grid; grid-template-columns: minmax(0, 1fr); gap: 4px }
 
 .column button {
   display: grid;
@@ -21,7 +21,17 @@
 .column .choose[aria-pressed="true"] { opacity: 1; border-color: var(--move); box-shadow: 0 0 0 2px var(--move) }
 .medal { width: 2.4rem; height: 2.4rem; transition: opacity 0.15s, filter 0.15s }
 .crossed-out .medal { opacity: 0.4; filter: grayscale(0.7) }
-.crossed-out .choose span { color: var(--faint); text-decoration: line-through }
+.crossed-out .choose span:not(.victims) { color: var(--faint); text-decoration: line-through }
 
 .column .cross { height: 1.9rem; color: var(--faint) }
 .column .cross[aria-pressed="true"] { background: var(--line); color: var(--cream) }
+
+/* Where the chart may be off the screen, each button shows what its move is known to beat. */
+.victims { display: none }
+
+@media (width < 70rem) {
+  .victims { display: flex; align-items: center; gap: 1px; height: 1rem; color: var(--faint); font-size: 0.6rem; font-weight: 400 }
+  .victims:has(.victim)::before { content: "beats"; margin-right: 1px }
+  .victims:has(.victim:nth-child(3))::before { content: none }
+  .victim { width: 0.9rem; height: 0.9rem }
+}

@@ -49,6 +49,11 @@ view MoveColumn(move: Move) {
     >
       <Badge move={move} class="medal"/>
       <span>{move.title}</span>
+      <span class="victims" aria-hidden="true">
+        for victim in session.game.notes.sure_victims(move) {
+          <Badge move={victim} class="victim"/>
+        }
+      </span>
     </button>
     <button
       class="plain cross"

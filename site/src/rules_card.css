@@ -11,4 +11,5 @@
 
 .help { border: 1px solid var(--line); background: var(--panel); color: var(--cream) }
 .help h2 { outline: none; color: var(--gold); font: 700 1.4rem var(--font-heading) }
+.help > p { color: var(--cream) }
 .help .legend { margin-block: 0.8rem }

@@ -1,3 +1,4 @@
+.crowd { pointer-events: none }
 .crowd path { fill: none; stroke-width: 21; stroke-linecap: round; stroke-dasharray: 0 6.25 }
 .row-0 { stroke: #7a4a96; opacity: 0.6 }
 .row-1 { stroke: #7a4a96; opacity: 0.35; stroke-dashoffset: 3 }
