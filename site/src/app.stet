@@ -5,6 +5,7 @@ import ./chart_card { ChartCard }
 import ./keyboard
 import ./match_picker { MatchPicker }
 import ./move_card { MoveCard }
+import ./panpipes
 import ./result_card { ResultCard }
 import ./ringside { Ringside }
 import ./rules_card { HelpDialog, RulesCard }
@@ -20,6 +21,11 @@ view Page() {
       <p class="tagline">"Give each wrestler her move, and find out which move beats which."</p>
       <MatchPicker/>
       <div class="extras">
+        <Tool
+          label={if panpipes.is_muted { "Turn sound on" } else { "Turn sound off" }}
+          icon={if panpipes.is_muted { icons.volume_x } else { icons.volume_2 }}
+          on.click={panpipes.toggle()}
+        />
         <Tool label="How to play" icon={icons.circle_help} on.click={@shows_help = true}/>
       </div>
     </header>

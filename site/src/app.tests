@@ -1,5 +1,5 @@
-import test_tabs { css, open_tab }
-import ./playing { label_of, open_undercard, pick }
+import test_tabs { css, open_tab, wait }
+import ./playing { give, label_of, open_undercard, pick, solve_by_hints }
 
 with test_tabs
 
@@ -13,6 +13,23 @@ test "the help opens, keeps its keys from the ring, and closes" {
   expect tab.count(css("dialog")) == 0 and label_of(tab, 4) == "Carmen: no move yet"
 }
 
+test "sound stays off once it's turned off" {
+  tab = open_tab("/")
+  tab.click("Turn sound off")
+  tab.reload()
+  tab.click("Turn sound on")
+  expect tab.is_visible("Turn sound off")
+}
+
+test "a ring can be solved and celebrated with the sound on" {
+  set_time_limit(120s)
+  tab = open_tab("/")
+  give(tab, 1, "Condor")
+  solve_by_hints(tab)
+  wait(6s)
+  expect tab.is_visible("¡Bravo! You’ve solved it.")
+}
+
 test "random presses never break the page" {
   set_time_limit(120s)
   tab = open_tab("/")
@@ -20,6 +37,7 @@ test "random presses never break the page" {
 }
 
 test "the largest ring fits the width of a phone, a tablet and a laptop" {
+  set_time_limit(120s)
   tab = open_tab("/?match=title_night-1")
   width = each(360, 820, 1000, 1360)
   tab.resize(width, 800)

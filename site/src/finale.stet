@@ -1,6 +1,7 @@
 // Plays the wave.
+import ./panpipes
 import ./session
-import ./wave { last_beat }
+import ./wave { last_beat, winning_moves }
 
 // This is none except while the wave is playing.
 pub var beat: Int? = none
@@ -16,6 +17,7 @@ pub action play() {
   await sleep(900ms)
   for next in 1..=beats {
     @beat = next
+    panpipes.play(winning_moves(session.game.puzzle, next))
 
     // A wider ring has more beats, so they come faster.
     await sleep(180ms + 3s / beats)

@@ -8,7 +8,12 @@
 //        0    3    1
 import test_tabs { BrowserTab, css, open_tab }
 
-pub fn open_undercard() -> BrowserTab { open_tab("/?match=undercard-1") }
+// The sound is off, since a test that makes any has to run in Chromium, which is much slower.
+pub fn open_undercard() -> BrowserTab {
+  tab = open_tab("/?match=undercard-1")
+  tab.store(:local, "muted", "true")
+  tab
+}
 
 pub fn pick(tab: BrowserTab, wrestler: Int) { tab.click(css("#wrestler-{wrestler}")) }
 

@@ -8,6 +8,7 @@ import ./game { Game }
 import ./hints { Hint, follow }
 import ./levels { Billing }
 import ./moves { Move }
+import ./panpipes
 import ./progress { Progress }
 import ./ring { Wrestler }
 
@@ -86,6 +87,7 @@ pub fn start_over() {
 
 pub fn choose(move: Move) {
   wrestler = @selected else return
+  if @can_mark and @game.notes.move_of(wrestler) != move { panpipes.play([move]) }
   write(it => it.choose(wrestler, move))
 }
 

@@ -1,4 +1,5 @@
 // Once a ring is solved, its bouts play out in a wave from left to right, a column to a beat.
+import ./moves { Move }
 import ./puzzle { Puzzle }
 import ./ring { Ring, Wrestler }
 
@@ -17,6 +18,15 @@ pub fn last_beat(ring: Ring) -> Int { 8 * Int(ring.radius) - 1 }
 // Those whom a wrestler meets on this beat.
 pub fn rivals_on(ring: Ring, wrestler: Wrestler, beat: Int) -> List<Wrestler> {
   ring.neighbors[wrestler].filter(rival => beat_of(ring, wrestler, rival) == beat)
+}
+
+// The moves that win on this beat, from the top of the ring to the bottom.
+pub fn winning_moves(puzzle: Puzzle, beat: Int) -> List<Move> {
+  winners = puzzle.ring.wrestlers().filter(wrestler => {
+    wins_by(puzzle, wrestler, beat) > wins_by(puzzle, wrestler, beat - 1)
+  })
+
+  winners.map(wrestler => puzzle.answer.moves[wrestler])
 }
 
 // How many bouts a wrestler has won by the end of this beat.

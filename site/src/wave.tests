@@ -26,3 +26,8 @@ test "the wave starts at the left" {
 test "those who tie for the most wins are all champions" {
   expect champions(small_puzzle()) == [2, 3] and most_wins(small_puzzle()) == 3
 }
+
+test "each winner on a beat sounds her move once" {
+  expect winning_moves(small_puzzle(), 1) == [:twister]
+  expect winning_moves(small_puzzle(), 3) == [:volcano]
+}
