@@ -16,6 +16,9 @@ pub type Game { pub readonly puzzle: Puzzle, pub readonly notes: Notes }
 
 // A named wrestler keeps her move, and nobody is left with none.
 fn is_legal_move(puzzle: Puzzle, notes: Notes, wrestler: Wrestler) -> Bool {
+  require wrestler < notes.moves.size and notes.moves.size == puzzle.ring.size()
+  claim never panics
+
   moves = notes.moves[wrestler]
   if puzzle.is_named(wrestler) {
     moves == only(puzzle.answer.moves[wrestler])
@@ -35,6 +38,9 @@ fn is_legal_entry(puzzle: Puzzle, notes: Notes, a: Move, b: Move) -> Bool {
 
 pub fn Game.new(take puzzle: Puzzle) -> Game {
   claim result.puzzle == old puzzle
+
+  // What's given never stands in the way of the answer.
+  claim result.notes.admit(result.puzzle.answer)
 
   moves = List.filled_by(puzzle.ring.size(), wrestler => {
     if puzzle.is_named(wrestler) { only(puzzle.answer.moves[wrestler]) } else { all_moves }

@@ -51,6 +51,11 @@ pub fn Puzzle.is_charted(self, a: Move, b: Move) -> Bool {
 
 // The number on a wrestler's hat.
 pub fn Puzzle.wins_shown(self, wrestler: Wrestler) -> Int? {
+  claim if result is some(count) { count == @answer.wins(@ring, wrestler) }
+  claim every clue in @clues {
+    if clue is :wins(counted, _) and counted == wrestler { result is not none }
+  }
+
   for clue in @clues {
     if clue is :wins(counted, count) and counted == wrestler { return count }
   }
@@ -60,6 +65,8 @@ pub fn Puzzle.wins_shown(self, wrestler: Wrestler) -> Int? {
 
 // The result that's given for a bout, as `wrestler` sees it.
 pub fn Puzzle.result_shown(self, wrestler: Wrestler, rival: Wrestler) -> Outcome? {
+  claim if result is some(outcome) { outcome == @answer.outcome(wrestler, rival) }
+
   if @clues.has(:victory(wrestler, rival)) { return :win }
   if @clues.has(:victory(rival, wrestler)) { return :loss }
   if @clues.has(:draw(wrestler, rival)) or @clues.has(:draw(rival, wrestler)) { return :draw }
