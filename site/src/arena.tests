@@ -1,5 +1,6 @@
 import test_tabs { css }
 import ./playing { give, open_undercard }
+import ./shapes { arrow, equals_sign }
 
 with test_tabs
 
@@ -44,4 +45,20 @@ test "a hat turns red once its number is out of reach" {
   expect tab.count(css(".hat.broken")) == 0
   give(tab, 6, "Lightning")
   expect tab.count(css("#wrestler-5 .hat.broken")) == 1
+}
+
+test "a draw is an equals sign, and a win or a loss is an arrow" {
+  tab = open_undercard()
+  expect tab.attribute(css(`[aria-label="Juana draws with Silvia"] path`), "d") == equals_sign
+  expect tab.attribute(css(`[aria-label="Yola beats Reyna"] path`), "d") == arrow
+  expect tab.attribute(css(`[aria-label="Dina beats Benita"] path`), "d") == arrow
+}
+
+test "each skirt has the emblem that its move has in the chart" {
+  tab = open_undercard()
+  named = [(0, "condor"), (10, "puma"), (5, "lightning"), (3, "twister"), (7, "volcano")]
+  for (wrestler, move) in named {
+    expect tab.attribute(css("#wrestler-{wrestler} .emblem path"), "d")
+      == tab.attribute(css(".star [data-move={move}] path"), "d")
+  }
 }

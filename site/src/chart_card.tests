@@ -54,3 +54,20 @@ test "a move with three victims is called out" {
   for other in ["Puma", "Twister"] { tab.click("Condor or {other}?") }
   expect tab.texts(css("li.broken")) == ["Condor wins too many Puma Lightning Twister"]
 }
+
+test "a move that loses to three is called out" {
+  tab = open_undercard()
+  for entry in ["Condor or Volcano?", "Puma or Volcano?"] { tab.click(entry) }
+  expect tab.texts(css("li.broken")) == ["Volcano loses too many"]
+}
+
+test "a line's tip touches the loser, whose medal is in the winner's row and on its button" {
+  tab = open_undercard()
+
+  // Condor, at the top, beats Lightning, at the bottom right.
+  expect tab.attribute(css(".line.move-condor .tip"), "transform")
+    == "translate(69.4 95.5) rotate(72)"
+  expect tab.count(css("li.move-twister [data-move=volcano]")) == 1
+  tab.resize(390, 800)
+  expect tab.attribute(css(".column.move-twister .victim g"), "data-move") == "volcano"
+}

@@ -26,3 +26,13 @@ test "every hint on the way to an answer can be put into words" {
     follow(edit game, hint)
   }
 }
+
+test "the chart's rule is explained from whichever side is full" {
+  var game = Game(small_puzzle())
+  game.cycle_entry(:condor, :puma)
+  game.cycle_entry(:volcano, :condor)
+  expect argument(game, :two_each(:puma), [:beats(:twister, :puma)])
+    == "Puma already loses to two moves, so it beats the others."
+  expect argument(game, :two_each(:volcano), [:beats(:volcano, :twister)])
+    == "Volcano already beats two moves, so it loses to the others."
+}

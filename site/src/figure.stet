@@ -27,7 +27,7 @@ pub view Figure(moves: MoveSet, is_named: Bool, number: Int?, hat: HatState, com
     <Body/>
     <Hat number={number} state={hat}/>
     if move is some(settled) {
-      <g transform="translate(0 22)"><Emblem move={settled} size={24.0}/></g>
+      <g class="emblem" transform="translate(0 22)"><Emblem move={settled} size={24.0}/></g>
     } else if moves != all_moves {
       <PencilMarks moves={moves}/>
     }

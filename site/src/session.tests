@@ -82,3 +82,15 @@ test "the game can be played when what was saved is damaged, or nothing can be s
   give(tab, 4, "Puma")
   expect label_of(tab, 4) == "Carmen: Puma"
 }
+
+test "Redo and Start over are saved too" {
+  tab = open_undercard()
+  give(tab, 4, "Puma")
+  tab.click("Undo")
+  tab.click("Redo")
+  tab.reload()
+  expect label_of(tab, 4) == "Carmen: Puma"
+  tab.click("Start over")
+  tab.reload()
+  expect label_of(tab, 4) == "Carmen: no move yet"
+}
