@@ -36,7 +36,7 @@ main {
     "chart stage moves" auto
     "chart stage ringside" auto
     "chart stage rules" 1fr
-    / clamp(15rem, 20vw, 21rem) minmax(0, 1fr) clamp(19rem, 23vw, 23rem);
+    / clamp(15rem, 20vw, 21rem) minmax(0, 1fr) clamp(20.5rem, 23vw, 23rem);
   gap: 0.75rem 1rem;
   padding: 0 1.25rem 1rem;
 }

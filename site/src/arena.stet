@@ -44,6 +44,7 @@ view BoutMark(bout: Bout) {
   if finale.beat is some(beat) and beat < own_beat { return }
 
   is_given = session.game.puzzle.result_shown(bout.first, bout.second) is not none
+  is_broken = session.broken_clues.any(clue => clue.is_result_of(bout))
   (first, second) = (spot(bout.first), spot(bout.second))
   degrees = match outcome {
     :win => first.degrees_to(second)
@@ -55,10 +56,11 @@ view BoutMark(bout: Bout) {
     class="bout"
     class.given={is_given}
     class.marked={coach.clues.any(clue => clue.is_result_of(bout))}
-    class.broken={session.broken_clues.any(clue => clue.is_result_of(bout))}
+    class.broken={is_broken}
     transform="translate({first.toward(second, 0.5).text()}) rotate({degrees.to_fixed(0)})"
     role="img"
     aria-label={describe_bout(session.game, bout)}
+    aria-description={if is_broken { some("This result can’t be met.") } else { none }}
   >
     if finale.beat is not none { <polygon class="burst" points={burst}/> }
     <circle r="10.5"/>

@@ -45,6 +45,7 @@ test "a hat turns red once its number is out of reach" {
   expect tab.count(css(".hat.broken")) == 0
   give(tab, 6, "Lightning")
   expect tab.count(css("#wrestler-5 .hat.broken")) == 1
+  expect tab.attribute(css("#wrestler-5"), "aria-description") == "Her number can’t be met."
 }
 
 test "a draw is an equals sign, and a win or a loss is an arrow" {

@@ -24,8 +24,10 @@ li { display: flex; align-items: center; gap: 0.35rem; margin: 0; padding: 3px 5
 b { color: var(--move) }
 .verb { flex: 1; color: var(--faint); line-height: 1 }
 li.marked { box-shadow: inset 0 0 0 2px var(--marked) }
-li.broken { background: #8e1024 }
+li.broken { gap: 0.2rem; background: #8e1024 }
 li.broken :is(b, .verb) { color: #fff }
+li.broken .verb { font-size: 0.72rem }
+li.broken .pip { width: 1.25rem }
 .pip { flex: none; width: 1.6rem; height: 1.6rem }
 .blank { border: 1.5px dashed #8a74b5; border-radius: 50%; scale: 0.9 }
 

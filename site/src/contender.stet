@@ -18,6 +18,7 @@ pub fn spot(wrestler: Wrestler) -> Point { position_of(@puzzle.ring.places[wrest
 pub view Contender(wrestler: Wrestler) {
   rivals = rivals_on(@puzzle.ring, wrestler, finale.beat else 0)
   shift = lunge(wrestler, rivals)
+  hat = hat_state(wrestler)
 
   <g
     class="wrestler"
@@ -28,6 +29,7 @@ pub view Contender(wrestler: Wrestler) {
     tabindex={if wrestler == (session.selected else @puzzle.ring.center()) { 0 } else { -1 }}
     aria-pressed={session.selected == wrestler}
     aria-label={describe_wrestler(session.game, wrestler)}
+    aria-description={if hat == :broken { some("Her number can’t be met.") } else { none }}
     on.click={session.select(wrestler)}
     on.focus={session.select(wrestler)}
     on.keydown.enter={session.select(wrestler)}
@@ -44,7 +46,7 @@ pub view Contender(wrestler: Wrestler) {
         moves={session.game.notes.moves[wrestler]}
         is_named={@puzzle.is_named(wrestler)}
         number={hat_number(wrestler)}
-        hat={hat_state(wrestler)}
+        hat={hat}
         complexion={wrestler * 7 % 11 % 3}
       />
     </g>

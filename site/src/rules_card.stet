@@ -62,9 +62,7 @@ pub view HelpDialog(on.close) {
       "The small dark ones follow from what you’ve written. Every ring has one answer, and none "
       "takes guessing, though Main event and Title night call for crossing moves out."
     </p>
-    <p>
-      "A good start is a result between two colored skirts, since it gives you an arrow of the chart."
-    </p>
+    <p>"A good start is an arrow between two colored skirts, since it belongs in the chart too."</p>
     <details>
       <summary>"Keys"</summary>
       <shortcuts.Sheet commands={keyboard.commands}/>
