@@ -2,7 +2,8 @@
 import json { Json }
 import ./ring { Radius }
 
-// The middle columns say how many clues of each kind the setter gives.
+// The middle columns say how many clues of each kind the setter gives. A change to a row, or to
+// their order, gives old links and saved games different puzzles.
 pub table Level | title: Str | radius: Radius | named: Size | counted: Size | bouts: Size
     | charted: Size | needs_pencil: Bool {
   warm_up     | "Warm-up"     | 1 | 4  | 5  | 4  | 3 | false
@@ -26,6 +27,11 @@ pub fn Billing.code(self) -> Text { "{@level.name}-{@number}" }
 pub fn Billing.from_code(code: Str) -> Billing? {
   (name, some(digits)) = code.cut('-') else return none
   Billing { level: try Level.from_name(name), number: try MatchNumber.of(try digits.to_int()) }
+}
+
+// An address opens the match that it was made for, and so no two matches have the same code.
+pub proof fn code_reads_back(billing: Billing) {
+  claim Billing.from_code(billing.code()) == billing
 }
 
 // The match that's so many further on at the same level, if there is one.
