@@ -5,7 +5,9 @@ import ./deduce { could_hold }
 import ./moves { Move, MoveSet, all_moves, no_moves, only }
 import ./notes { Guess, Notes, complete_notes_admit_one_answer }
 import ./puzzle { Puzzle }
-import ./ring { Wrestler }
+import ./ring { Wrestler, neighbors_have_a_bout }
+
+part proofs/game
 
 pub type Game { pub readonly puzzle: Puzzle, pub readonly notes: Notes }
   claim @notes.moves.size == @puzzle.ring.size()
@@ -41,6 +43,18 @@ pub fn Game.new(take puzzle: Puzzle) -> Game {
 
   // What's given never stands in the way of the answer.
   claim result.notes.admit(result.puzzle.answer)
+
+  // The named moves and the given entries are written in, and nothing else is.
+  claim every wrestler, moves in result.notes.moves {
+    move = result.puzzle.answer.moves[wrestler]
+    moves == if result.puzzle.clues.has(:named(wrestler, move)) { only(move) } else { all_moves }
+  }
+
+  claim every a: Move {
+    every b: Move {
+      result.notes.may_beat(a, b) == (a != b and not result.puzzle.clues.has(:charted(b, a)))
+    }
+  }
 
   moves = List.filled_by(puzzle.ring.size(), wrestler => {
     if puzzle.is_named(wrestler) { only(puzzle.answer.moves[wrestler]) } else { all_moves }
@@ -148,6 +162,12 @@ pub fn Game.broken_clues(self) -> List<Clue> {
 
 // How a bout ends, by the result that's given or else by the notes.
 pub fn Game.outcome(self, wrestler: Wrestler, rival: Wrestler) -> Outcome? {
+  // Nothing that the player writes can hide a known result, or change it.
+  claim if @puzzle.result_shown(wrestler, rival) is some(given) { result == given }
+  claim if @notes.admit(@puzzle.answer) and result is some(outcome) {
+    outcome == @puzzle.answer.outcome(wrestler, rival)
+  }
+
   @puzzle.result_shown(wrestler, rival) else @notes.outcome(wrestler, rival)
 }
 

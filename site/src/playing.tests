@@ -9,11 +9,13 @@
 import test_tabs { BrowserTab, css, open_tab }
 
 // The sound is off, since a test that makes any has to run in Chromium, which is much slower.
-pub fn open_undercard() -> BrowserTab {
-  tab = open_tab("/?match=undercard-1")
+pub fn open_match(code: Str) -> BrowserTab {
+  tab = open_tab("/?match={code}")
   tab.store(:local, "muted", "true")
   tab
 }
+
+pub fn open_undercard() -> BrowserTab { open_match("undercard-1") }
 
 pub fn pick(tab: BrowserTab, wrestler: Int) { tab.click(css("#wrestler-{wrestler}")) }
 

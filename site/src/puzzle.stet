@@ -4,7 +4,7 @@ import ./clues { Answer, Clue }
 import ./deduce { deduce }
 import ./moves { Move }
 import ./notes { complete_notes_admit_one_answer }
-import ./ring { Ring, Wrestler }
+import ./ring { Bout, Ring, Wrestler }
 
 pub type Puzzle {
   pub readonly ring: Ring,
@@ -42,6 +42,8 @@ pub fn Puzzle.of(take ring: Ring, take clues: List<Clue>, take answer: Answer) -
 }
 
 pub fn Puzzle.is_named(self, wrestler: Wrestler) -> Bool {
+  claim result == any move: Move { @clues.has(:named(wrestler, move)) }
+
   @clues.any(clue => clue is :named(named, _) and named == wrestler)
 }
 
@@ -51,7 +53,10 @@ pub fn Puzzle.is_charted(self, a: Move, b: Move) -> Bool {
 
 // The number on a wrestler's hat.
 pub fn Puzzle.wins_shown(self, wrestler: Wrestler) -> Int? {
-  claim if result is some(count) { count == @answer.wins(@ring, wrestler) }
+  claim if result is some(count) {
+    count == @answer.wins(@ring, wrestler) and @clues.has(:wins(wrestler, count))
+  }
+
   claim every clue in @clues {
     if clue is :wins(counted, _) and counted == wrestler { result is not none }
   }
@@ -66,6 +71,9 @@ pub fn Puzzle.wins_shown(self, wrestler: Wrestler) -> Int? {
 // The result that's given for a bout, as `wrestler` sees it.
 pub fn Puzzle.result_shown(self, wrestler: Wrestler, rival: Wrestler) -> Outcome? {
   claim if result is some(outcome) { outcome == @answer.outcome(wrestler, rival) }
+  claim (result is not none) == any clue in @clues {
+    clue.is_result_of(Bout { first: min(wrestler, rival), second: max(wrestler, rival) })
+  }
 
   if @clues.has(:victory(wrestler, rival)) { return :win }
   if @clues.has(:victory(rival, wrestler)) { return :loss }

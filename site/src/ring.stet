@@ -61,20 +61,45 @@ fn neighbors_among(places: [Place], wrestler: Wrestler) -> List<Wrestler> {
 
 pub fn Ring.size(self) -> Size { @places.size }
 
-pub fn Ring.wrestlers(self) -> List<Wrestler> { List.filled_by(@size(), wrestler => wrestler) }
+pub fn Ring.wrestlers(self) -> List<Wrestler> {
+  claim result.size == @places.size and every i, wrestler in result { wrestler == i }
+
+  List.filled_by(@size(), wrestler => wrestler)
+}
 
 pub fn Ring.center(self) -> Wrestler { @size() / 2 }
 
+spec fn Ring.has_bout(self, bout: Bout) -> Bool {
+  bout.first < bout.second < @places.size
+    and @places[bout.first].distance(@places[bout.second]) == 1
+}
+
 // Each pair of neighbors, once.
 pub fn Ring.bouts(self) -> List<Bout> {
+  claim every bout: Bout { result.has(bout) == @has_bout(bout) }
+
   var bouts = List<Bout>()
   for first, neighbors in @neighbors {
-    for second in neighbors {
+    invariant every bout: Bout { bouts.has(bout) == (bout.first < first and @has_bout(bout)) }
+
+    for at, second in neighbors {
+      invariant every bout: Bout {
+        bouts.has(bout)
+          == (@has_bout(bout)
+            and (bout.first < first or (bout.first == first and neighbors[..at].has(bout.second))))
+      }
+
       if first < second { bouts.push(Bout { first, second }) }
     }
   }
 
   bouts
+}
+
+// Any two neighbors have a bout, whichever of them is named first.
+pub proof fn neighbors_have_a_bout(ring: Ring, a: Wrestler, b: Wrestler) {
+  require a < ring.size() and ring.neighbors[a].has(b)
+  claim a != b and ring.bouts().has(Bout { first: min(a, b), second: max(a, b) })
 }
 
 pub type Direction = left | right | up | down
