@@ -80,6 +80,14 @@ fn first_victims(puzzle: Puzzle, move: Move) -> MoveSet {
 
 // Takes up notes that were saved, unless they couldn't have been made on this puzzle.
 pub fn Game.resume(edit self, take notes: Notes) {
+  claim @puzzle == old @puzzle
+  claim @notes == old notes or @notes == old @notes
+
+  // Whatever a player could have written on this puzzle comes back.
+  claim every played: Game {
+    if played.puzzle == @puzzle and played.notes == old notes { self == played }
+  }
+
   if notes.moves.size != @puzzle.ring.size() { return }
   are_legal = (every wrestler in 0..notes.moves.size { is_legal_move(@puzzle, notes, wrestler) })
     and Move.all.all(a => Move.all.all(b => is_legal_entry(@puzzle, notes, a, b)))

@@ -25,11 +25,29 @@ pub fn Progress.latest_at(self, level: Level) -> Billing {
 }
 
 pub fn Progress.visit(edit self, billing: Billing) {
+  claim @latest() == billing
+  claim every level: Level {
+    @latest_at(level) == if level == billing.level { billing } else { (old self).latest_at(level) }
+  }
+
+  claim identical(self, Progress { ..old self, recent: @recent })
+
   @recent.retain(other => other.level != billing.level)
   @recent.push(billing)
 }
 
 pub fn Progress.keep(edit self, billing: Billing, game: Game) {
+  // Work on one match never wipes out the work on another, and a star is never lost.
+  claim every other: Billing {
+    @notes_of(other) == if other == billing { some(game.notes) } else { (old self).notes_of(other) }
+  }
+
+  claim every other: Billing {
+    @has_solved(other) == ((old self).has_solved(other) or (other == billing and game.is_solved()))
+  }
+
+  claim @recent == old @recent
+
   @sheets[billing.code()] = game.notes
   if game.is_solved() and not @has_solved(billing) { @solved.push(billing) }
 }
@@ -37,6 +55,16 @@ pub fn Progress.keep(edit self, billing: Billing, game: Game) {
 pub fn Progress.notes_of(self, billing: Billing) -> Notes? { @sheets.get(billing.code()) }
 
 pub fn Progress.game_of(self, billing: Billing) -> Game {
+  claim result.puzzle == set_puzzle(billing)
+  claim if @notes_of(billing) is none { result == Game(set_puzzle(billing)) }
+
+  // A game that was kept comes back just as it was.
+  claim every played: Game {
+    if played.puzzle == set_puzzle(billing) and @notes_of(billing) == played.notes {
+      result == played
+    }
+  }
+
   var game = Game(set_puzzle(billing))
   if @notes_of(billing) is some(notes) { game.resume(notes) }
   game

@@ -1,5 +1,6 @@
+import random
 import test_tabs { css, open_tab, wait }
-import ./playing { give, label_of, open_undercard, pick }
+import ./playing { give, label_of, open_match, open_undercard, pick }
 
 with test_tabs
 
@@ -93,4 +94,59 @@ test "Redo and Start over are saved too" {
   tab.click("Start over")
   tab.reload()
   expect label_of(tab, 4) == "Carmen: no move yet"
+}
+
+type Press = puma | twister | undo | redo | start_over | other_match | reload
+
+// What a tab should remember, if all that's written is Rosa's move in the first two warm-ups.
+data PlainTab { sheet: Int = 0, earlier: List<Move?> = [], undone: List<Move?> = [] }
+
+fn PlainTab.write(edit self, edit rosa: Move?, move: Move?) {
+  if move == rosa { return }
+  @earlier.push(replace(edit rosa, move))
+  @undone.clear()
+}
+
+fn PlainTab.press(edit self, edit rosa: Move?, press: Press) {
+  match press {
+    :puma => @write(edit rosa, if rosa == :puma { none } else { :puma })
+    :twister => @write(edit rosa, if rosa == :twister { none } else { :twister })
+    :start_over => @write(edit rosa, none)
+    :undo => if @earlier.pop() is some(move) { @undone.push(replace(edit rosa, move)) }
+    :redo => if @undone.pop() is some(move) { @earlier.push(replace(edit rosa, move)) }
+    :other_match => self = PlainTab { sheet: 1 - @sheet }
+    :reload => self = PlainTab { sheet: @sheet }
+  }
+}
+
+test "two tabs on two matches agree with a plain record of the work" {
+  set_time_limit(120s)
+  tabs = [open_match("warm_up-1"), open_match("warm_up-1")]
+  var plain = [PlainTab {}, PlainTab {}], sheets: [Move?; 2] = [none, none]
+  var rng = random.new(each(1..=4))
+  for _ in 0..80 {
+    (side, press) = (rng.below(2), Press.all[rng.below(Press.all.size)])
+    (tab, sheet) = (tabs[side], plain[side].sheet)
+    match press {
+      :puma => give(tab, 0, "Puma")
+      :twister => give(tab, 0, "Twister")
+      :undo => tab.press("ctrl+z")
+      :redo => tab.press("ctrl+shift+z")
+      :start_over => tab.click("Start over")
+      :other_match => tab.click(if sheet == 0 { "Next match" } else { "Previous match" })
+      :reload => tab.reload()
+    }
+
+    before = copy sheets
+    plain[side].press(edit sheets[sheet], press)
+    edit other = plain[1 - side]
+    if sheets != before and other.sheet == sheet { other = PlainTab { sheet } }
+    wait(100ms)
+    for i, shown in tabs {
+      rosa = sheets[plain[i].sheet]
+      expect shown.count(css("#wrestler-0 .figure.move-{rosa?.name else "unknown"}")) == 1
+      expect shown.is_disabled("Undo") == plain[i].earlier.is_empty()
+      expect shown.is_disabled("Redo") == plain[i].undone.is_empty()
+    }
+  }
 }

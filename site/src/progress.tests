@@ -1,0 +1,67 @@
+import test_tabs { BrowserTab, css, open_blank_tab, wait }
+import ./playing { give, label_of, open_match, pick }
+
+test "progress reads back as it was written" (progress: Progress) {
+  expect json.decode<Progress>(json.encode(progress)) == progress
+}
+
+// Players' browsers hold saves like this one, from when the page first came out.
+const first_save: Str = embed "golden/progress.json"
+
+fn open_with(save: Str) -> BrowserTab {
+  tab = open_blank_tab()
+  tab.store(:local, "progress", save)
+  tab.visit("/")
+  tab
+}
+
+test "a save from the first version comes back" with test_tabs {
+  tab = open_with(first_save)
+  expect tab.address() == "/?match=title_night-1" and tab.texts(css(".levels small")) == ["★1"]
+  expect label_of(tab, 36) == "Paola: Puma, 0 wins"
+  expect label_of(tab, 20) == "Noelia: Puma, Lightning, Twister or Volcano, 0 wins"
+  expect tab.is_visible("Condor beats Twister")
+  tab.click("Warm-up ★1")
+  expect tab.is_visible("No. 2")
+  tab.click("Previous match")
+  expect tab.is_visible("¡Bravo! You’ve solved it.")
+}
+
+test "saved notes that change what's given are left out, and the other matches are kept"
+    with test_tabs {
+  // In turn, Juana isn't a Puma, Paola has no move left, and Lightning may beat Twister.
+  (good, bad) = each(
+    (`[{"bits":31},{"bits":2}`, `[{"bits":31},{"bits":4}`),
+    (`{"bits":2}],"victims":[{"bits":30}`, `{"bits":0}],"victims":[{"bits":30}`),
+    (`{"bits":19}`, `{"bits":27}`),
+  )
+
+  tab = open_with(first_save.replace(good, bad))
+  expect tab.is_visible("27 wrestlers and 9 arrows of the chart to go.")
+  expect label_of(tab, 1) == "Juana: Puma (given)"
+  tab.visit("/?match=warm_up-1")
+  expect tab.is_visible("¡Bravo! You’ve solved it.")
+}
+
+test "work at every level comes back after a reload" with test_tabs {
+  billing = Billing { level: each(Level.all), number: 9999 }
+  puzzle = set_puzzle(billing)
+  unnamed = puzzle.ring.wrestlers().filter(wrestler => not puzzle.is_named(wrestler))
+  [first, .., last] = unnamed else panic("every level has wrestlers to fill in")
+  tab = open_match(billing.code())
+  give(tab, first, "Volcano")
+  pick(tab, last)
+  tab.click("Cross out Condor")
+  tab.reload()
+  expect tab.count(css("#wrestler-{first} .figure.move-volcano")) == 1
+  expect label_of(tab, last).contains(": Puma, Lightning, Twister or Volcano")
+}
+
+test "work that can't be saved is still there until the page is closed" with test_tabs {
+  tab = open_match("undercard-1")
+  tab.set_storage_full(true)
+  give(tab, 4, "Puma")
+  for level in ["Warm-up", "Undercard"] { tab.click(level) }
+  expect label_of(tab, 4) == "Carmen: Puma"
+  expect tab.has_text(css("[role=alert]"), "couldn't be saved")
+}
