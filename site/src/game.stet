@@ -94,25 +94,61 @@ pub fn Game.resume(edit self, take notes: Notes) {
   if are_legal { @notes = notes }
 }
 
+// Whether the game is as it was before, except that an unnamed wrestler now has these moves.
+spec fn Game.is_marked(self, before: Game, wrestler: Wrestler, moves: MoveSet) -> Bool {
+  if before.puzzle.is_named(wrestler) or moves == no_moves { return self == before }
+  @puzzle == before.puzzle
+    and @notes.victims == before.notes.victims
+    and every other, now in @notes.moves {
+      now == if other == wrestler { moves } else { before.notes.moves[other] }
+    }
+}
+
+// Whether the game is as it was before, except perhaps for the chart's entry for `a` and `b`.
+spec fn Game.differs_at_most_in_entry(self, before: Game, a: Move, b: Move) -> Bool {
+  @puzzle == before.puzzle and @notes.moves == before.notes.moves and every c: Move {
+    every d: Move {
+      (c, d) == (a, b) or (c, d) == (b, a) or @notes.may_beat(c, d) == before.notes.may_beat(c, d)
+    }
+  }
+}
+
 // Says which moves a wrestler may use. A named wrestler can't be changed.
 fn Game.mark(edit self, wrestler: Wrestler, moves: MoveSet) {
+  claim @is_marked(old self, wrestler, moves)
+
   if moves != no_moves and not @puzzle.is_named(wrestler) { @notes.moves[wrestler] = moves }
 }
 
 // Gives the wrestler a move, or takes it back if she has it already.
 pub fn Game.choose(edit self, wrestler: Wrestler, move: Move) {
+  spec had_it = (old self).notes.move_of(wrestler) == move
+  claim @is_marked(old self, wrestler, if had_it { all_moves } else { only(move) })
+
   @mark(wrestler, if @notes.moves[wrestler] == only(move) { all_moves } else { only(move) })
 }
 
 // Crosses a move out, or brings it back if it's crossed out already.
 pub fn Game.cross_out(edit self, wrestler: Wrestler, move: Move) {
+  spec had = (old self).notes.moves[wrestler]
+  claim @is_marked(old self, wrestler, if had.has(move) { had.minus(move) } else { had.plus(move) })
+
   moves = @notes.moves[wrestler]
   @mark(wrestler, if moves.has(move) { moves.minus(move) } else { moves.plus(move) })
 }
 
-pub fn Game.erase(edit self, wrestler: Wrestler) { @mark(wrestler, all_moves) }
+pub fn Game.erase(edit self, wrestler: Wrestler) {
+  claim @is_marked(old self, wrestler, all_moves)
+
+  @mark(wrestler, all_moves)
+}
 
 pub fn Game.write_entry(edit self, a: Move, b: Move, winner: Move?) {
+  claim @differs_at_most_in_entry(old self, a, b)
+  claim if a != b and not @puzzle.is_charted(a, b) {
+    @notes.may_beat(a, b) == (winner != b) and @notes.may_beat(b, a) == (winner != a)
+  }
+
   if a == b or @puzzle.is_charted(a, b) { return }
   (of_a, of_b) = (@notes.victims[Int(a)], @notes.victims[Int(b)])
   @notes.victims[Int(a)] = if winner == b { of_a.minus(b) } else { of_a.plus(b) }
@@ -128,6 +164,12 @@ pub fn Game.rule_out(edit self, guess: Guess) {
 
 // Steps an entry of the chart from blank to "a beats b", to "b beats a", and back to blank.
 pub fn Game.cycle_entry(edit self, a: Move, b: Move) {
+  claim @differs_at_most_in_entry(old self, a, b)
+
+  // Any entry that isn't given can be changed.
+  claim (@notes.winner_of(a, b) == (old self).notes.winner_of(a, b))
+    == (a == b or @puzzle.is_charted(a, b))
+
   @write_entry(a, b, match @notes.winner_of(a, b) {
     none => some(a)
     some(winner) => if winner == a { some(b) } else { none }
