@@ -1,5 +1,7 @@
+import random { Rng }
+import ./chart { pairings }
 import ./hints { follow, next_hint }
-import ./levels { Billing, Level }
+import ./levels { Billing, Level, MatchNumber }
 import ./samples { small_puzzle }
 import ./setter { set_puzzle }
 
@@ -35,4 +37,43 @@ test "the chart's rule is explained from whichever side is full" {
     == "Puma already loses to two moves, so it beats the others."
   expect argument(game, :two_each(:volcano), [:beats(:volcano, :twister)])
     == "Volcano already beats two moves, so it loses to the others."
+}
+
+// Crosses out moves and sets arrows at random, rightly and wrongly.
+fn scribble(edit game: Game, edit rng: Rng) {
+  for wrestler in game.puzzle.ring.wrestlers() {
+    for _ in 0..rng.below(4) { game.cross_out(wrestler, Move.all[rng.below(5)]) }
+  }
+
+  for pairing in pairings {
+    for _ in 0..rng.below(3) { game.cycle_entry(pairing.first, pairing.second) }
+  }
+}
+
+test "from a scribbled sheet, each hint names its subject, and concludes with the truth" {
+  set_time_limit(120s)
+  number: MatchNumber = each(1..=5)
+  var game = Game(set_puzzle(Billing { level: each(Level.all), number }))
+  var rng = random.new(number)
+  scribble(edit game, edit rng)
+  answer = copy game.puzzle.answer
+  while next_hint(game) is some(hint) {
+    (name, truth) = match hint.subject() {
+      :wrestler(wrestler) => (name_of(wrestler), "{answer.moves[wrestler].title}")
+      :entry(pairing) => {
+        (a, b) = (pairing.first, pairing.second)
+        (winner, loser) = if answer.chart.beats(a, b) { (a, b) } else { (b, a) }
+        ("{a.title} and {b.title}", "So {winner.title} beats {loser.title}.")
+      }
+    }
+
+    expect nudge(game, hint).contains(name)
+    if hint is :step(step) {
+      expect explanation(game, step).last()?.contains(truth) == true
+    }
+
+    follow(edit game, hint)
+  }
+
+  expect game.is_solved()
 }

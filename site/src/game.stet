@@ -156,6 +156,15 @@ pub fn Game.write_entry(edit self, a: Move, b: Move, winner: Move?) {
 }
 
 pub fn Game.rule_out(edit self, guess: Guess) {
+  claim @puzzle == old @puzzle
+  claim if old @notes.admit(@puzzle.answer) and not guess.is_true_of(@puzzle.answer) {
+    @notes.admit(@puzzle.answer) and every other: Guess {
+      if other.suits(@puzzle.ring) {
+        @notes.allow(other) == ((old @notes).allow(other) and other != guess)
+      }
+    }
+  }
+
   match guess {
     :uses(wrestler, move) => @mark(wrestler, @notes.moves[wrestler].minus(move))
     :beats(winner, loser) => @write_entry(winner, loser, loser)

@@ -1,10 +1,13 @@
 // Finds the easiest next step from the player's own notes.
 import ./chart { Pairing, pairings }
-import ./clues { Clue }
+import ./clues { Answer, Clue }
 import ./deduce { move_guesses, refutes }
 import ./game { Game }
+import ./moves { Move }
 import ./notes { Guess }
-import ./ring { Wrestler }
+import ./ring { Ring, Wrestler }
+
+part proofs/hints
 
 // A blank for the player to fill in.
 pub type Subject = wrestler(Wrestler) | entry(Pairing)
@@ -33,26 +36,93 @@ pub fn Hint.subject(self) -> Subject {
   }
 }
 
+// Whether the player has ruled out what the answer says about the subject.
+spec fn is_wrong(game: Game, subject: Subject) -> Bool {
+  (notes, answer) = (game.notes, game.puzzle.answer)
+  match subject {
+    :wrestler(wrestler) =>
+      wrestler < notes.moves.size and not notes.moves[wrestler].has(answer.moves[wrestler])
+    :entry(Pairing { first, second }) => (answer.chart.beats(first, second)
+        and not notes.may_beat(first, second))
+      or (answer.chart.beats(second, first) and not notes.may_beat(second, first))
+  }
+}
+
+// Whether the reason cites one of the puzzle's clues against a guess that's still in doubt, and
+// that clue and the player's notes are enough to rule the guess out.
+spec fn is_sound(game: Game, reason: Reason) -> Bool {
+  (ring, clue, guess) = (game.puzzle.ring, reason.clue, reason.guess)
+  if not (game.puzzle.clues.has(clue) and guess.suits(ring) and game.notes.is_open(guess)) {
+    return false
+  }
+
+  every answer: Answer {
+    if game.notes.admit(answer) and clue.is_true_of(ring, answer) { not guess.is_true_of(answer) }
+  }
+}
+
+// A mistake has to be a real one. A step has to start from true notes, and give sound reasons.
+pub spec fn Hint.is_right_for(self, game: Game) -> Bool {
+  match self {
+    :mistake(subject) => is_wrong(game, subject)
+    :step(step) => game.notes.admit(game.puzzle.answer)
+      and not step.reasons.is_empty()
+      and every reason in step.reasons {
+        is_sound(game, reason) and step.subject.guesses().has(reason.guess)
+      }
+  }
+}
+
 // Nothing sound follows from a mistake, so that's pointed out first. A solved game has no hint.
 pub fn next_hint(game: Game) -> Hint? {
-  subjects = pairings.map(pairing => Subject.entry(pairing))
-    + game.puzzle.ring.wrestlers().map(wrestler => Subject.wrestler(wrestler))
+  claim (result is some(:mistake(_))) == not game.notes.admit(game.puzzle.answer)
+  claim if result is some(hint) { hint.is_right_for(game) }
+
+  // A hint never rules out the truth.
+  claim if result is some(:step(step)) {
+    every reason in step.reasons { not reason.guess.is_true_of(game.puzzle.answer) }
+  }
+
+  subjects = subjects_in(game.puzzle.ring)
   if subjects.first_where(subject => is_mistaken(game, subject)) is some(subject) {
     return :mistake(subject)
   }
 
+  proof no_mistake_is_left_out(game, subjects)
   steps = subjects.map(subject => Step { subject, reasons: reasons_about(game, subject) })
   useful = steps.filter(step => not step.reasons.is_empty())
   :step(try useful.min_by(step => (step.survivors(game).size, step.effort(game))))
 }
 
+fn subjects_in(ring: Ring) -> List<Subject> {
+  claim are_all_subjects(ring, result)
+
+  pairings.map(pairing => Subject.entry(pairing))
+    + ring.wrestlers().map(wrestler => Subject.wrestler(wrestler))
+}
+
+spec fn are_all_subjects(ring: Ring, subjects: [Subject]) -> Bool {
+  (every wrestler: Wrestler {
+    subjects.has(:wrestler(wrestler)) == (wrestler < ring.size())
+  })
+    and every pairing: Pairing {
+      subjects.has(:entry(pairing)) == (Int(pairing.first) < Int(pairing.second))
+    }
+}
+
 fn is_mistaken(game: Game, subject: Subject) -> Bool {
+  claim result == is_wrong(game, subject)
+
   subject.guesses()
     .any(guess => guess.is_true_of(game.puzzle.answer) and not game.notes.allow(guess))
 }
 
 // For each guess that a clue refutes, this gives the easiest such clue.
 fn reasons_about(game: Game, subject: Subject) -> List<Reason> {
+  claim every reason in result {
+    is_sound(game, reason) and subject.guesses().has(reason.guess)
+  }
+
   // Unless the player has made a mistake, a hint never rules out the truth.
   claim if game.notes.admit(game.puzzle.answer) {
     every reason in result { not reason.guess.is_true_of(game.puzzle.answer) }
@@ -102,9 +172,56 @@ pub fn Step.survivors(self, game: Game) -> List<Guess> {
 
 // Erases the mistake, or writes down what the step found.
 pub fn follow(edit game: Game, hint: Hint) {
+  spec before = old game
+  claim game.puzzle == before.puzzle
+
+  // The rest of the player's work is left alone.
+  claim if hint.is_right_for(before) {
+    every guess: Guess {
+      if guess.suits(game.puzzle.ring) {
+        game.notes.allow(guess) == match hint {
+          :mistake(subject) => before.notes.allow(guess) or subject.guesses().has(guess)
+          :step(step) =>
+            before.notes.allow(guess) and not step.reasons.any(reason => reason.guess == guess)
+        }
+      }
+    }
+  }
+
+  // A hint never makes a mistake for the player, and the one that it pointed out is gone.
+  claim if hint.is_right_for(before) {
+    every subject: Subject {
+      if is_wrong(game, subject) { is_wrong(before, subject) and subject != hint.subject() }
+    }
+  }
+
   match hint {
     :mistake(:wrestler(wrestler)) => game.erase(wrestler)
     :mistake(:entry(pairing)) => game.write_entry(pairing.first, pairing.second, none)
-    :step(step) => for reason in step.reasons { game.rule_out(reason.guess) }
+    :step(step) => write_in(edit game, step.reasons)
+  }
+}
+
+fn write_in(edit game: Game, reasons: [Reason]) {
+  spec before = old game
+  spec are_true = before.notes.admit(before.puzzle.answer)
+    and every reason in reasons { not reason.guess.is_true_of(before.puzzle.answer) }
+  claim game.puzzle == before.puzzle
+  claim if are_true { is_written_in(game, before, reasons) }
+
+  for at, reason in reasons {
+    invariant game.puzzle == before.puzzle
+    invariant if are_true { is_written_in(game, before, reasons[..at]) }
+
+    game.rule_out(reason.guess)
+  }
+}
+
+spec fn is_written_in(game: Game, before: Game, reasons: [Reason]) -> Bool {
+  game.notes.admit(game.puzzle.answer) and every guess: Guess {
+    if guess.suits(game.puzzle.ring) and guess.suits(before.puzzle.ring) {
+      game.notes.allow(guess)
+        == (before.notes.allow(guess) and not reasons.any(reason => reason.guess == guess))
+    }
   }
 }

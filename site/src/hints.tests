@@ -1,5 +1,4 @@
 import ./levels { Billing, Level }
-import ./moves { Move }
 import ./samples { small_puzzle }
 import ./setter { set_puzzle }
 

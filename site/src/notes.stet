@@ -9,6 +9,10 @@ import ./ring { Ring, Wrestler }
 // Something that an answer may or may not say.
 pub type Guess = uses(wrestler: Wrestler, move: Move) | beats(winner: Move, loser: Move)
 
+pub spec fn Guess.suits(self, ring: Ring) -> Bool {
+  if self is :uses(wrestler, _) { wrestler < ring.size() } else { true }
+}
+
 pub fn Guess.is_true_of(self, answer: Answer) -> Bool {
   match self {
     :uses(wrestler, move) => answer.moves.get(wrestler) == move

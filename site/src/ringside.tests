@@ -1,5 +1,5 @@
 import test_tabs { css }
-import ./playing { give, label_of, open_undercard }
+import ./playing { give, label_of, open_match, open_undercard }
 
 with test_tabs
 
@@ -52,4 +52,25 @@ test "a hint points out a mistake before anything else" {
   tab.click("Cross out Lightning")
   tab.click("Hint")
   expect tab.texts(css(".hint p")) == ["Juana’s real move has been crossed out."]
+}
+
+test "a mistake in the largest ring's last corner is pointed out, and only that is erased" {
+  tab = open_match("title_night-1")
+  give(tab, 0, "Lightning")
+  give(tab, 36, "Puma")
+  tab.click("Hint")
+  expect tab.texts(css(".hint p")) == ["Paola’s move isn’t right."]
+  expect tab.count(css(".wrestler.marked")) == 1 and tab.count(css("#wrestler-36.marked")) == 1
+  tab.click("Erase it")
+  expect label_of(tab, 36) == "Paola: no move yet, 0 wins"
+  expect label_of(tab, 0) == "Rosa: Lightning, 2 wins"
+}
+
+test "a wrong arrow is pointed out" {
+  tab = open_undercard()
+  tab.click("Condor or Puma?")
+  tab.click("Hint")
+  expect tab.texts(css(".hint p")) == ["The arrow between Condor and Puma isn’t right."]
+  tab.click("Erase it")
+  expect tab.is_visible("Condor or Puma?")
 }
