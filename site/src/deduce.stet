@@ -5,6 +5,8 @@ import ./moves { Move, MoveSet, is_a_pair, pairs }
 import ./notes { Guess, Notes }
 import ./ring { Ring, Wrestler }
 
+part proofs/deduce
+
 // Whether `move` could beat just these two, and so lose to the other two.
 pub fn could_beat_just(notes: Notes, move: Move, victims: MoveSet) -> Bool {
   claim every answer: Answer {
@@ -123,10 +125,23 @@ pub fn refutes(notes: Notes, ring: Ring, clue: Clue, guess: Guess) -> Bool {
     }
   }
 
-  if not notes.is_open(guess) { return false }
-  var supposed = copy notes
-  supposed.settle(guess)
-  not could_hold(supposed, ring, clue)
+  notes.is_open(guess) and not could_hold(notes.supposing(guess), ring, clue)
+}
+
+// Whether the notes break no clue, and no clue rules out anything more.
+pub spec fn are_stuck(notes: Notes, ring: Ring, clues: [Clue]) -> Bool {
+  notes.moves.size == ring.size()
+    and (every move: Move { not notes.may_beat(move, move) })
+    and every clue in clues { is_spent(notes, ring, clue) }
+}
+
+pub spec fn is_spent(notes: Notes, ring: Ring, clue: Clue) -> Bool {
+  notes.moves.size == ring.size()
+    and clue.suits(ring)
+    and could_hold(notes, ring, clue)
+    and every guess: Guess {
+      if guess.suits(ring) { not refutes(notes, ring, clue, guess) }
+    }
 }
 
 // Rules out those of the guesses that the clue refutes, and says whether there were any.
@@ -137,9 +152,19 @@ fn apply(edit notes: Notes, ring: Ring, clue: Clue, guesses: [Guess]) -> Bool {
     if (old notes).admit(answer) and clue.is_true_of(ring, answer) { notes.admit(answer) }
   }
 
+  claim every stuck: Notes {
+    if stuck.are_within(old notes) and is_spent(stuck, ring, clue) { stuck.are_within(notes) }
+  }
+
   var has_changed = false
   for guess in guesses {
     if refutes(notes, ring, clue, guess) {
+      prove every stuck: Notes {
+        if stuck.are_within(notes) and is_spent(stuck, ring, clue) { not stuck.allow(guess) }
+      } by {
+        refuted_already(stuck, notes, ring, clue, guess)
+      }
+
       notes.rule_out(guess)
       has_changed = true
     }
@@ -163,6 +188,11 @@ pub fn deduce(ring: Ring, clues: [Clue]) -> Notes {
   require every clue in clues { clue.suits(ring) }
   claim every answer: Answer {
     if answer.fits(ring, clues) { result.admit(answer) }
+  }
+
+  // The order doesn't matter: whoever goes on until they're stuck gets at least this far.
+  claim every stuck: Notes {
+    if are_stuck(stuck, ring, clues) { stuck.are_within(result) }
   }
 
   var notes = Notes.blank(ring), has_changed = true

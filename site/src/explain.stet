@@ -61,8 +61,7 @@ fn victory_argument(game: Game, winner: Wrestler, loser: Wrestler, refuted: [Gue
 fn counting_argument(game: Game, wrestler: Wrestler, count: Int, refuted: [Guess]) -> Text {
   var by_trouble = Map<Text, List<Guess>>()
   for guess in refuted {
-    var supposed = copy game.notes
-    supposed.settle(guess)
+    supposed = game.notes.supposing(guess)
     by_trouble.get_or_insert(trouble(supposed, game.puzzle.ring, wrestler, count), []).push(guess)
   }
 

@@ -1,10 +1,10 @@
 // Finds the easiest next step from the player's own notes.
 import ./chart { Pairing, pairings }
 import ./clues { Answer, Clue }
-import ./deduce { move_guesses, refutes }
+import ./deduce { are_stuck, move_guesses, refutes }
 import ./game { Game }
 import ./moves { Move }
-import ./notes { Guess }
+import ./notes { Guess, complete_notes_are_exact }
 import ./ring { Ring, Wrestler }
 
 part proofs/hints
@@ -76,6 +76,7 @@ pub spec fn Hint.is_right_for(self, game: Game) -> Bool {
 // Nothing sound follows from a mistake, so that's pointed out first. A solved game has no hint.
 pub fn next_hint(game: Game) -> Hint? {
   claim (result is some(:mistake(_))) == not game.notes.admit(game.puzzle.answer)
+  claim (result is none) == game.is_solved()
   claim if result is some(hint) { hint.is_right_for(game) }
 
   // A hint never rules out the truth.
@@ -89,9 +90,33 @@ pub fn next_hint(game: Game) -> Hint? {
   }
 
   proof no_mistake_is_left_out(game, subjects)
+  :step(try easiest_step(game, subjects))
+}
+
+fn easiest_step(game: Game, subjects: [Subject]) -> Step? {
+  proved require are_all_subjects(game.puzzle.ring, subjects)
+    and game.notes.admit(game.puzzle.answer)
+  claim if result is some(step) { Hint.step(step).is_right_for(game) }
+  claim (result is none) == game.is_solved()
+
   steps = subjects.map(subject => Step { subject, reasons: reasons_about(game, subject) })
   useful = steps.filter(step => not step.reasons.is_empty())
-  :step(try useful.min_by(step => (step.survivors(game).size, step.effort(game))))
+  prove if useful.is_empty() { game.is_solved() } by {
+    prove every i, subject in subjects {
+      steps[i].reasons.is_empty() and has_no_step(game, subject)
+    }
+
+    only_the_end_has_no_step(game, subjects)
+  }
+
+  prove if game.is_solved() { useful.is_empty() } by {
+    nothing_is_open_at_the_end(game)
+    prove every step in steps { step.reasons.is_empty() } by {
+      if step.reasons.first() is some(reason) { prove is_sound(game, reason) }
+    }
+  }
+
+  useful.min_by(step => (step.survivors(game).size, step.effort(game)))
 }
 
 fn subjects_in(ring: Ring) -> List<Subject> {
@@ -117,11 +142,22 @@ fn is_mistaken(game: Game, subject: Subject) -> Bool {
     .any(guess => guess.is_true_of(game.puzzle.answer) and not game.notes.allow(guess))
 }
 
+spec fn has_no_step(game: Game, subject: Subject) -> Bool {
+  every guess in subject.guesses() { is_unrefuted(game, guess) }
+}
+
+spec fn is_unrefuted(game: Game, guess: Guess) -> Bool {
+  guess.suits(game.puzzle.ring)
+    and every clue in game.puzzle.clues { not refutes(game.notes, game.puzzle.ring, clue, guess) }
+}
+
 // For each guess that a clue refutes, this gives the easiest such clue.
 fn reasons_about(game: Game, subject: Subject) -> List<Reason> {
   claim every reason in result {
     is_sound(game, reason) and subject.guesses().has(reason.guess)
   }
+
+  claim if result.is_empty() { has_no_step(game, subject) }
 
   // Unless the player has made a mistake, a hint never rules out the truth.
   claim if game.notes.admit(game.puzzle.answer) {
@@ -129,7 +165,12 @@ fn reasons_about(game: Game, subject: Subject) -> List<Reason> {
   }
 
   var reasons = List<Reason>()
-  for guess in subject.guesses() {
+  guesses = subject.guesses()
+  for at, guess in guesses {
+    invariant if reasons.is_empty() {
+      every done in guesses[..at] { is_unrefuted(game, done) }
+    }
+
     clues = game.puzzle.clues.filter(clue => refutes(game.notes, game.puzzle.ring, clue, guess))
     clue = clues.min_by(clue => effort_of(game, clue)) else continue
     reasons.push(Reason { clue, guess })

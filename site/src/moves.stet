@@ -80,6 +80,11 @@ pub proof fn fills(part: MoveSet, whole: MoveSet) {
   claim part == whole
 }
 
+pub proof fn within_each_other(one: MoveSet, other: MoveSet) {
+  require one.is_within(other) and other.is_within(one)
+  claim one == other
+}
+
 pub proof fn is_a_pair(moves: MoveSet) {
   require moves.size() == 2
   claim pairs.has(moves)

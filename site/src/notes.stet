@@ -3,7 +3,7 @@
 import json { Json }
 import ./chart { Outcome, same_victims }
 import ./clues { Answer }
-import ./moves { Move, MoveSet, all_moves, fills, only, set_of_one }
+import ./moves { Move, MoveSet, all_moves, fills, only, set_of_one, within_each_other }
 import ./ring { Ring, Wrestler }
 
 // Something that an answer may or may not say.
@@ -40,6 +40,13 @@ pub fn Notes.admit(self, answer: Answer) -> Bool {
   @moves.size == answer.moves.size
     and (every wrestler in 0..@moves.size { @moves[wrestler].has(answer.moves[wrestler]) })
     and Move.all.all(move => answer.chart.victims_of(move).is_within(@victims[Int(move)]))
+}
+
+// Whether these notes have ruled out all that the others have.
+pub spec fn Notes.are_within(self, other: Notes) -> Bool {
+  @moves.size == other.moves.size
+    and (every wrestler in 0..@moves.size { @moves[wrestler].is_within(other.moves[wrestler]) })
+    and every move: Move { @victims[Int(move)].is_within(other.victims[Int(move)]) }
 }
 
 pub fn Notes.may_beat(self, winner: Move, loser: Move) -> Bool { @victims[Int(winner)].has(loser) }
@@ -101,6 +108,12 @@ pub fn Notes.settle(edit self, guess: Guess) {
   }
 }
 
+pub fn Notes.supposing(self, guess: Guess) -> Notes {
+  var supposed = copy self
+  supposed.settle(guess)
+  supposed
+}
+
 pub fn Notes.rule_out(edit self, guess: Guess) {
   claim @moves.size == old @moves.size
   claim every answer: Answer {
@@ -133,4 +146,30 @@ pub proof fn complete_notes_admit_one_answer(notes: Notes, one: Answer, other: A
   }
 
   proof same_victims(one.chart, other.chart)
+}
+
+// Complete notes say just what the answer does, and leave nothing in doubt.
+pub proof fn complete_notes_are_exact(notes: Notes, answer: Answer) {
+  require notes.are_complete() and notes.admit(answer)
+  claim every wrestler, moves in notes.moves { moves == only(answer.moves[wrestler]) }
+  claim every move: Move { notes.victims[Int(move)] == answer.chart.victims_of(move) }
+
+  prove every wrestler, moves in notes.moves { moves == only(answer.moves[wrestler]) } by {
+    fills(only(answer.moves[wrestler]), moves)
+  }
+
+  prove every move: Move { notes.victims[Int(move)] == answer.chart.victims_of(move) } by {
+    fills(answer.chart.victims_of(move), notes.victims[Int(move)])
+  }
+}
+
+pub proof fn within_complete_notes(notes: Notes, complete: Notes, answer: Answer) {
+  require complete.are_complete() and notes.are_within(complete) and notes.admit(answer)
+  claim notes.are_complete()
+
+  complete_notes_are_exact(complete, answer)
+  prove every wrestler, moves in notes.moves { moves == complete.moves[wrestler] }
+  prove every move: Move { notes.victims[Int(move)] == complete.victims[Int(move)] } by {
+    within_each_other(notes.victims[Int(move)], complete.victims[Int(move)])
+  }
 }

@@ -1,9 +1,9 @@
 // A puzzle that's fit to be played. The setter proposes, and `Puzzle.of` decides.
 import ./chart { Outcome }
 import ./clues { Answer, Clue }
-import ./deduce { deduce }
+import ./deduce { are_stuck, deduce }
 import ./moves { Move }
-import ./notes { complete_notes_admit_one_answer }
+import ./notes { Notes, complete_notes_admit_one_answer, within_complete_notes }
 import ./ring { Bout, Ring, Wrestler }
 
 pub type Puzzle {
@@ -15,6 +15,10 @@ pub type Puzzle {
   // No other ring and no other chart fits the clues.
   claim every other: Answer {
     if other.fits(@ring, @clues) { other == @answer }
+  }
+  // It takes no guessing. Until true notes are complete, some one clue rules out something more.
+  claim every notes: Notes {
+    if notes.admit(@answer) and are_stuck(notes, @ring, @clues) { notes.are_complete() }
   }
   // Relabeling swaps at least two moves, so it would change a name if four of the five are named.
   claim Move.all.count(move => is_anyone_named(@clues, move)) >= 4
@@ -36,6 +40,12 @@ pub fn Puzzle.of(take ring: Ring, take clues: List<Clue>, take answer: Answer) -
     if other.fits(ring, clues) { other == answer }
   } by {
     complete_notes_admit_one_answer(notes, other, answer)
+  }
+
+  prove every stuck: Notes {
+    if stuck.admit(answer) and are_stuck(stuck, ring, clues) { stuck.are_complete() }
+  } by {
+    within_complete_notes(stuck, notes, answer)
   }
 
   Puzzle { ring, clues, answer }

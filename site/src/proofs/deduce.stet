@@ -1,0 +1,48 @@
+part of deduce
+
+proof fn win_bounds_widen(narrow: Notes, wide: Notes, rivals: [Wrestler], victims: MoveSet) {
+  require narrow.are_within(wide) and every rival in rivals { rival < narrow.moves.size }
+  claim win_bounds(wide, rivals, victims).0 <= win_bounds(narrow, rivals, victims).0
+  claim win_bounds(wide, rivals, victims).1 >= win_bounds(narrow, rivals, victims).1
+}
+
+proof fn could_hold_with_more(narrow: Notes, wide: Notes, ring: Ring, clue: Clue) {
+  require narrow.are_within(wide) and narrow.moves.size == ring.size() and clue.suits(ring)
+  claim if could_hold(narrow, ring, clue) { could_hold(wide, ring, clue) }
+
+  prove every move: Move {
+    every victims: MoveSet {
+      if could_beat_just(narrow, move, victims) { could_beat_just(wide, move, victims) }
+    }
+  }
+
+  if clue is :wins(wrestler, count) {
+    spec rivals = ring.neighbors[wrestler]
+    prove every victims: MoveSet {
+      every move: Move {
+        if could_win_by(narrow, rivals, move, victims, count) {
+          could_win_by(wide, rivals, move, victims, count)
+        }
+      }
+    } by {
+      win_bounds_widen(narrow, wide, rivals, victims)
+    }
+  }
+}
+
+// What a clue refutes from some notes is gone from any fuller notes that it has no more to say
+// about.
+proof fn refuted_already(stuck: Notes, notes: Notes, ring: Ring, clue: Clue, guess: Guess) {
+  require stuck.are_within(notes) and is_spent(stuck, ring, clue) and guess.suits(ring)
+  require refutes(notes, ring, clue, guess)
+  claim not stuck.allow(guess)
+
+  if stuck.allow(guess) {
+    if stuck.is_open(guess) {
+      prove not refutes(stuck, ring, clue, guess)
+      could_hold_with_more(stuck.supposing(guess), notes.supposing(guess), ring, clue)
+    } else {
+      could_hold_with_more(stuck, notes.supposing(guess), ring, clue)
+    }
+  }
+}
