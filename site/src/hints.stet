@@ -211,23 +211,24 @@ pub fn Step.survivors(self, game: Game) -> List<Guess> {
   })
 }
 
+// Whether the hint's subject has been erased, or its guesses ruled out, and the rest left alone.
+spec fn has_followed(game: Game, before: Game, hint: Hint) -> Bool {
+  game.puzzle == before.puzzle and every guess: Guess {
+    if guess.suits(game.puzzle.ring) {
+      game.notes.allow(guess) == match hint {
+        :mistake(subject) => before.notes.allow(guess) or subject.guesses().has(guess)
+        :step(step) =>
+          before.notes.allow(guess) and not step.reasons.any(reason => reason.guess == guess)
+      }
+    }
+  }
+}
+
 // Erases the mistake, or writes down what the step found.
 pub fn follow(edit game: Game, hint: Hint) {
   spec before = old game
   claim game.puzzle == before.puzzle
-
-  // The rest of the player's work is left alone.
-  claim if hint.is_right_for(before) {
-    every guess: Guess {
-      if guess.suits(game.puzzle.ring) {
-        game.notes.allow(guess) == match hint {
-          :mistake(subject) => before.notes.allow(guess) or subject.guesses().has(guess)
-          :step(step) =>
-            before.notes.allow(guess) and not step.reasons.any(reason => reason.guess == guess)
-        }
-      }
-    }
-  }
+  claim if hint.is_right_for(before) { has_followed(game, before, hint) }
 
   // A hint never makes a mistake for the player, and the one that it pointed out is gone.
   claim if hint.is_right_for(before) {

@@ -53,3 +53,101 @@ proof fn nothing_is_open_at_the_end(game: Game) {
 
   if game.is_solved() { complete_notes_are_exact(game.notes, game.puzzle.answer) }
 }
+
+// From any notes at all, taking hint after hint ends in the answer. Each one undoes a mistake, or
+// else makes none and leaves less in doubt.
+pub fn solved_by_hints(take game: Game) -> Game {
+  claim terminates
+  claim result.puzzle == old game.puzzle and result.is_solved()
+
+  spec puzzle = game.puzzle
+  spec guesses = all_guesses(puzzle.ring)
+  while next_hint(game) is some(hint) {
+    invariant game.puzzle == puzzle
+    decreases (
+      guesses.count(guess => is_lost(game, guess)),
+      guesses.count(guess => is_left(game, guess)),
+    )
+
+    spec before = game
+    follow(edit game, hint)
+    proof a_hint_gains_ground(before, game, hint, guesses)
+  }
+
+  game
+}
+
+spec fn all_guesses(ring: Ring) -> [Guess] {
+  claim are_all_guesses(ring, result)
+
+  entries = range_list(0, 25).map(i => Guess.beats(Move.all[i / 5], Move.all[i % 5]))
+  moves = range_list(0, 5 * ring.size()).map(i => Guess.uses(i / 5, Move.all[i % 5]))
+  prove every guess: Guess {
+    match guess {
+      :beats(a, b) => entries[5 * Int(a) + Int(b)] == guess
+      :uses(wrestler, move) => wrestler >= ring.size() or moves[5 * wrestler + Int(move)] == guess
+    }
+  }
+
+  entries + moves
+}
+
+spec fn are_all_guesses(ring: Ring, guesses: [Guess]) -> Bool {
+  every guess: Guess { guesses.has(guess) == guess.suits(ring) }
+}
+
+spec fn is_left(game: Game, guess: Guess) -> Bool {
+  guess.suits(game.puzzle.ring) and game.notes.allow(guess)
+}
+
+spec fn is_lost(game: Game, guess: Guess) -> Bool {
+  guess.is_true_of(game.puzzle.answer) and not is_left(game, guess)
+}
+
+proof fn fewer(guesses: [Guess], now: fn(Guess) -> Bool, before: fn(Guess) -> Bool) {
+  require every guess in guesses {
+    if now(guess) { before(guess) }
+  }
+
+  claim guesses.count(now) <= guesses.count(before)
+  claim if any guess in guesses { before(guess) and not now(guess) } {
+    guesses.count(now) < guesses.count(before)
+  }
+
+  if guesses.size > 0 { fewer(guesses[..guesses.size - 1], now, before) }
+}
+
+proof fn a_hint_gains_ground(before: Game, game: Game, hint: Hint, guesses: [Guess]) {
+  require hint.is_right_for(before)
+    and has_followed(game, before, hint)
+    and are_all_guesses(game.puzzle.ring, guesses)
+  claim guesses.count(guess => is_lost(game, guess))
+    <= guesses.count(guess => is_lost(before, guess))
+  claim if hint is :mistake(_) {
+    guesses.count(guess => is_lost(game, guess)) < guesses.count(guess => is_lost(before, guess))
+  } else {
+    guesses.count(guess => is_left(game, guess)) < guesses.count(guess => is_left(before, guess))
+  }
+
+  fewer(guesses, guess => is_lost(game, guess), guess => is_lost(before, guess))
+  match hint {
+    :mistake(subject) => {
+      spec truth = match subject {
+        :wrestler(wrestler) => Guess.uses(wrestler, game.puzzle.answer.moves[wrestler])
+        :entry(Pairing { first, second }) => if game.puzzle.answer.chart.beats(first, second) {
+          Guess.beats(first, second)
+        } else {
+          Guess.beats(second, first)
+        }
+      }
+
+      prove subject.guesses().has(truth)
+      prove guesses.has(truth) and is_lost(before, truth) and not is_lost(game, truth)
+    }
+    :step(step) => {
+      spec gone = step.reasons[0].guess
+      prove guesses.has(gone) and is_left(before, gone) and not is_left(game, gone)
+      fewer(guesses, guess => is_left(game, guess), guess => is_left(before, guess))
+    }
+  }
+}
