@@ -1,8 +1,8 @@
 // Reasoning as a person does it: suppose something, look at one clue, and rule the supposition out
 // if that clue could no longer be true. There's no search, so what this solves takes no guessing.
 import ./clues { Answer, Clue }
-import ./moves { Move, MoveSet, is_a_pair, pairs }
-import ./notes { Guess, Notes }
+import ./moves { Move, MoveSet, fills, is_a_pair, pairs }
+import ./notes { Guess, Notes, complete_notes_are_exact }
 import ./ring { Ring, Wrestler }
 
 part proofs/deduce

@@ -1,7 +1,7 @@
 // A puzzle, and what the player has written on it.
 import ./chart { Outcome }
 import ./clues { Answer, Clue }
-import ./deduce { could_hold }
+import ./deduce { complete_notes_decide, could_hold }
 import ./moves { Move, MoveSet, all_moves, no_moves, only }
 import ./notes { Guess, Notes, complete_notes_admit_one_answer }
 import ./puzzle { Puzzle }
@@ -215,6 +215,34 @@ pub fn Game.broken_clues(self) -> List<Clue> {
 
   // A player who has made no mistake is never told of one.
   claim if @notes.admit(@puzzle.answer) { result.is_empty() }
+
+  // In a finished ring with a fair chart, every false clue is broken, and so a wrong ring has one.
+  claim every answer: Answer {
+    if @notes.are_complete() and @notes.admit(answer) {
+      every clue in @puzzle.clues {
+        result.has(clue) == not clue.is_true_of(@puzzle.ring, answer)
+      }
+    }
+  }
+
+  // No clue is passed over before then, either.
+  claim every clue in @puzzle.clues {
+    result.has(clue) == not could_hold(@notes, @puzzle.ring, clue)
+  }
+
+  prove every answer: Answer {
+    if @notes.are_complete() and @notes.admit(answer) {
+      every clue in @puzzle.clues {
+        could_hold(@notes, @puzzle.ring, clue) == clue.is_true_of(@puzzle.ring, answer)
+      }
+    }
+  } by {
+    prove every clue in @puzzle.clues {
+      could_hold(@notes, @puzzle.ring, clue) == clue.is_true_of(@puzzle.ring, answer)
+    } by {
+      complete_notes_decide(@notes, @puzzle.ring, clue, answer)
+    }
+  }
 
   @puzzle.clues.filter(clue => not could_hold(@notes, @puzzle.ring, clue))
 }

@@ -1,3 +1,5 @@
+import ./chart { pairings }
+import ./deduce { chart_rules }
 import ./ring { Ring }
 import ./samples { small_answer, small_puzzle }
 
@@ -75,4 +77,23 @@ test "saved notes are taken up only if they belong to the puzzle" {
   expect game == Game(small_puzzle())
   game.resume(played.notes)
   expect game == played
+}
+
+test "of all 1,024 ways to fill in a chart, only the 24 fair ones break none of its rules" {
+  var fair = 0
+  for arrows in 0..1024 {
+    var notes = Notes.blank(Ring(1))
+    for i, pairing in pairings {
+      (a, b) = (pairing.first, pairing.second)
+      notes.settle(if (arrows >> i) % 2 == 0 { :beats(a, b) } else { :beats(b, a) })
+    }
+
+    for move in Move.all {
+      expect could_hold(notes, Ring(1), :two_each(move)) == (notes.sure_victims(move).size == 2)
+    }
+
+    if chart_rules.all(rule => could_hold(notes, Ring(1), rule)) { fair += 1 }
+  }
+
+  expect fair == 24
 }

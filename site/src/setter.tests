@@ -7,6 +7,7 @@ test "each level gets the clues that it promises" {
   expect clues.count(clue => clue is :wins(_, _)) == level.counted
   expect clues.count(clue => clue is :victory(_, _) | :draw(_, _)) == level.bouts
   expect clues.count(clue => clue is :charted(_, _)) == level.charted
+  expect Move.all.all(move => clues.has(:two_each(move)))
   expect Set.of(puzzle.answer.moves).size == 5
   expect deduce_at_sight(puzzle.ring, clues).are_complete() != level.needs_pencil
 }

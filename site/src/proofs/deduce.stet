@@ -46,3 +46,31 @@ proof fn refuted_already(stuck: Notes, notes: Notes, ring: Ring, clue: Clue, gue
     }
   }
 }
+
+// Once the notes are complete there's no doubt to give a clue the benefit of.
+pub proof fn complete_notes_decide(notes: Notes, ring: Ring, clue: Clue, answer: Answer) {
+  require notes.are_complete() and notes.admit(answer)
+  require notes.moves.size == ring.size() and clue.suits(ring)
+  claim could_hold(notes, ring, clue) == clue.is_true_of(ring, answer)
+
+  complete_notes_are_exact(notes, answer)
+  if clue is :wins(wrestler, count) {
+    spec rivals = ring.neighbors[wrestler]
+    spec move = answer.moves[wrestler]
+    prove every victims in pairs {
+      if could_win_by(notes, rivals, move, victims, count) { count == answer.wins(ring, wrestler) }
+    } by {
+      fills(victims, answer.chart.victims_of(move))
+      prove every rival in rivals {
+        notes.moves[rival].is_within(victims) == victims.has(answer.moves[rival])
+      }
+
+      prove every rival in rivals {
+        notes.moves[rival].overlaps(victims) == victims.has(answer.moves[rival])
+      }
+
+      prove win_bounds(notes, rivals, victims).0 == answer.wins(ring, wrestler)
+      prove win_bounds(notes, rivals, victims).1 == answer.wins(ring, wrestler)
+    }
+  }
+}
