@@ -8,6 +8,8 @@ pub data Answer { chart: Chart, moves: List<Move> }
 
 pub fn Answer.outcome(self, wrestler: Wrestler, rival: Wrestler) -> Outcome {
   require wrestler < @moves.size and rival < @moves.size
+  claim (result == :draw) == (@moves[wrestler] == @moves[rival])
+  claim (result == :win) == @chart.beats(@moves[wrestler], @moves[rival])
 
   @chart.outcome(@moves[wrestler], @moves[rival])
 }
@@ -15,6 +17,9 @@ pub fn Answer.outcome(self, wrestler: Wrestler, rival: Wrestler) -> Outcome {
 // How many of her neighbors a wrestler beats.
 pub fn Answer.wins(self, ring: Ring, wrestler: Wrestler) -> Int {
   require @moves.size == ring.size() and wrestler < ring.size()
+  claim result == range_list(0, ring.size()).count(rival => {
+    ring.places[wrestler].distance(ring.places[rival]) == 1 and @outcome(wrestler, rival) == :win
+  })
 
   ring.neighbors[wrestler].count(rival => @chart.beats(@moves[wrestler], @moves[rival]))
 }

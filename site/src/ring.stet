@@ -3,8 +3,14 @@
 // A place in axial coordinates, where `column` runs to the right and `row` down and to the right.
 pub data Place { column: i8, row: i8 }
 
+// The six ways to take a step: across, and along each of the two slants.
+const steps = [(1, 0), (-1, 0), (0, 1), (0, -1), (1, -1), (-1, 1)]
+
 // The number of steps from one place to the other.
 pub fn Place.distance(self, other: Place) -> Int {
+  claim (result == 0) == (self == other)
+  claim (result == 1) == steps.has((Int(other.column) - @column, Int(other.row) - @row))
+
   across = Int(@column) - other.column
   down = Int(@row) - other.row
   max(max(across.abs(), down.abs()), (across + down).abs())
@@ -22,9 +28,20 @@ pub type Ring {
   pub readonly places: List<Place>,
   pub readonly neighbors: List<List<Wrestler>>,
 }
+  // The ring is a full hexagon, with one wrestler in each place.
+  claim every place: Place { @places.has(place) == is_inside(place, @radius) }
+  claim every i in 1..@places.size { comes_before(@places[i - 1], @places[i]) }
   // A wrestler's neighbors are just those who stand one step away, once each.
   claim @neighbors.size == @places.size
   claim every wrestler, listed in @neighbors { lists_neighbors(@places, wrestler, listed) }
+
+spec fn is_inside(place: Place, radius: Int) -> Bool {
+  place.distance(Place { column: 0, row: 0 }) <= radius
+}
+
+spec fn comes_before(a: Place, b: Place) -> Bool {
+  a.row < b.row or (a.row == b.row and a.column < b.column)
+}
 
 spec fn lists_neighbors(places: [Place], wrestler: Wrestler, listed: [Wrestler]) -> Bool {
   wrestler < places.size
@@ -33,12 +50,29 @@ spec fn lists_neighbors(places: [Place], wrestler: Wrestler, listed: [Wrestler])
       listed.has(other) == (places[wrestler].distance(places[other]) == 1)
     })
     and (every i in 1..listed.size { listed[i - 1] < listed[i] })
+    and listed
+      == range_list(0, places.size).filter(other => places[wrestler].distance(places[other]) == 1)
 }
 
 pub fn Ring.new(radius: Radius) -> Ring {
+  claim result.radius == radius
+
   var places = List<Place>()
-  for row in -radius..=radius {
-    for column in -radius..=radius {
+  for row in -radius..radius + 1 {
+    invariant every place: Place {
+      places.has(place) == (is_inside(place, radius) and place.row < row)
+    }
+
+    invariant every i in 1..places.size { comes_before(places[i - 1], places[i]) }
+
+    for column in -radius..radius + 1 {
+      invariant every place: Place {
+        places.has(place)
+          == (is_inside(place, radius) and comes_before(place, Place { column, row }))
+      }
+
+      invariant every i in 1..places.size { comes_before(places[i - 1], places[i]) }
+
       if (column + row).abs() <= radius { places.push(Place { column, row }) }
     }
   }
