@@ -73,6 +73,11 @@ pub fn Notes.outcome(self, wrestler: Wrestler, rival: Wrestler) -> Outcome? {
     if @admit(answer) and result is some(outcome) { outcome == answer.outcome(wrestler, rival) }
   }
 
+  claim (result is not none)
+    == (@move_of(wrestler) is some(a)
+      and @move_of(rival) is some(b)
+      and (a == b or @winner_of(a, b) is not none))
+
   mine = try @move_of(wrestler)
   theirs = try @move_of(rival)
   if mine == theirs { return :draw }

@@ -1,10 +1,10 @@
 // Reads whole puzzles back from the drawing, as a player does, and compares them with their clues.
-import test_tabs { BrowserTab, css }
+import test_tabs { BrowserTab, css, wait }
 import ./chart { pairings }
 import ./clues { Clue }
 import ./levels { Billing, Level }
 import ./moves { Move }
-import ./playing { open_match }
+import ./playing { open_match, solve_by_hints }
 import ./setter { set_puzzle }
 import ./shapes { Point, arrow, equals_sign, polar }
 import ./words { name_of }
@@ -59,11 +59,10 @@ fn read_bout(tab: BrowserTab, spots: [Point], mark: Str) -> Clue {
   :victory(second, first)
 }
 
-fn read_bouts(tab: BrowserTab) -> List<Clue> {
+fn read_bouts(tab: BrowserTab, kind: Str) -> List<Clue> {
   all_spots = spots(tab)
-  marks = List.filled_by(tab.count(css(".bout")), i => {
-    ".bout.given:nth-child({all_spots.size + i + 1})"
-  })
+  marks =
+    List.filled_by(tab.count(css(".bout")), i => { "{kind}:nth-child({all_spots.size + i + 1})" })
 
   marks.filter(mark => tab.is_visible(css(mark))).map(mark => read_bout(tab, all_spots, mark))
 }
@@ -85,7 +84,7 @@ test "every clue is drawn, and nothing else is drawn as given" {
   set_time_limit(120s)
   billing = Billing { level: each(Level.all), number: each(1, 2, 9999) }
   tab = open_match(billing.code())
-  drawn = read_wrestlers(tab) + read_bouts(tab) + read_chart(tab)
+  drawn = read_wrestlers(tab) + read_bouts(tab, ".bout.given") + read_chart(tab)
   clues = set_puzzle(billing).clues.filter(clue => clue is not :two_each(_))
   expect Set.of(drawn) == Set.of(clues) and drawn.size == clues.size
 }
@@ -117,4 +116,23 @@ test "wrestlers are drawn side by side just when they're neighbors" {
     near = ring.wrestlers().filter(b => b != a and gap(drawn[a], drawn[b]) < 150.0)
     expect near == ring.neighbors[a]
   }
+}
+
+test "after the largest ring's wave, every move, bout and number is drawn, and the champions too" {
+  set_time_limit(120s)
+  tab = open_match("title_night-1")
+  solve_by_hints(tab)
+  wait(10s)
+  puzzle = set_puzzle(Billing { level: :title_night, number: 1 })
+  (ring, answer) = (puzzle.ring, puzzle.answer)
+  bouts = read_bouts(tab, ".bout")
+  expect Set.of(bouts).size == 90 and answer.fits(ring, bouts)
+  for wrestler, move in answer.moves {
+    wins = bouts.count(bout => bout is :victory(winner, _) and winner == wrestler)
+    expect tab.texts(css("#wrestler-{wrestler} .move-{move.name} .hat text")) == ["{wins}"]
+    expect tab.is_visible(css("#wrestler-{wrestler} .hat.golden")) == (wins == 5)
+  }
+
+  expect tab.texts(css(".result-card p"))
+    == ["Ximena and Hilda take golden hats, with 5 wins each."]
 }
