@@ -1,10 +1,11 @@
 // Reads whole puzzles back from the drawing, as a player does, and compares them with their clues.
-import test_tabs { BrowserTab, css, wait }
+import test_tabs { BrowserTab, css, open_tab, wait }
 import ./chart { pairings }
 import ./clues { Clue }
+import ./game { Game }
 import ./levels { Billing, Level }
 import ./moves { Move }
-import ./playing { open_match, solve_by_hints }
+import ./playing { give, open_match, solve_by_hints }
 import ./setter { set_puzzle }
 import ./shapes { Point, arrow, equals_sign, polar }
 import ./words { name_of }
@@ -80,13 +81,60 @@ fn read_chart(tab: BrowserTab) -> List<Clue> {
   clues
 }
 
-test "every clue is drawn, and nothing else is drawn as given" {
-  set_time_limit(120s)
-  billing = Billing { level: each(Level.all), number: each(1, 2, 9999) }
-  tab = open_match(billing.code())
+fn expect_puzzle(tab: BrowserTab, billing: Billing) {
   drawn = read_wrestlers(tab) + read_bouts(tab, ".bout.given") + read_chart(tab)
   clues = set_puzzle(billing).clues.filter(clue => clue is not :two_each(_))
   expect Set.of(drawn) == Set.of(clues) and drawn.size == clues.size
+}
+
+test "every clue is drawn, and nothing else is drawn as given" {
+  set_time_limit(120s)
+  billing = Billing { level: each(Level.all), number: each(1, 2, 9999) }
+  expect_puzzle(open_match(billing.code()), billing)
+}
+
+test "a match that's reached by the buttons is the one that its address gives a friend" {
+  set_time_limit(120s)
+  tab = open_match("undercard-1")
+  for press in ["Main event", "Next match", "Title night", "Next match"] {
+    tab.click(press)
+    code = tab.address().strip_prefix("/?match=") else panic("the address names the match")
+    expect_puzzle(tab, Billing.from_code(code) else panic("it's a match"))
+  }
+
+  expect_puzzle(open_tab(tab.address(), browser: "friend"), Billing {
+    level: :title_night,
+    number: 2,
+  })
+}
+
+test "in a ring full of mistakes, every clue is still drawn, and just the broken ones are red" {
+  set_time_limit(120s)
+  billing = Billing { level: :title_night, number: 1 }
+  tab = open_match(billing.code())
+  var game = Game(set_puzzle(billing))
+  for wrestler in 0..37 {
+    if game.puzzle.is_named(wrestler) { continue }
+    move = Move.all[wrestler % 5]
+    game.choose(wrestler, move)
+    give(tab, wrestler, move.title)
+  }
+
+  for pairing in pairings {
+    game.cycle_entry(pairing.first, pairing.second)
+    tab.press_in(css("#entry-{pairing.first.name}-{pairing.second.name}"), "enter")
+  }
+
+  expect_puzzle(tab, billing)
+  red_hats = read_wrestlers(tab).filter(clue => {
+    clue is :wins(wrestler, _) and tab.is_visible(css("#wrestler-{wrestler} .hat.broken"))
+  })
+
+  red_rows = Move.all.filter(move => tab.is_visible(css("li.broken.move-{move.name}")))
+  red_bouts = read_bouts(tab, ".bout.broken")
+  red = red_hats + red_bouts + red_rows.map(move => Clue.two_each(move))
+  expect Set.of(red) == Set.of(game.broken_clues())
+  expect not (red_hats.is_empty() or red_bouts.is_empty() or red_rows.is_empty())
 }
 
 test "every clue is told to a screen reader too" {
