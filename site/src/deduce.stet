@@ -183,6 +183,12 @@ pub fn move_guesses(wrestler: Wrestler) -> List<Guess> {
 
 pub const chart_rules: List<Clue> = Move.all.map(move => Clue.two_each(move))
 
+spec fn is_always_reached(notes: Notes, ring: Ring, clues: [Clue]) -> Bool {
+  every stuck: Notes {
+    if are_stuck(stuck, ring, clues) { stuck.are_within(notes) }
+  }
+}
+
 // All that follows from the clues, taken one at a time.
 pub fn deduce(ring: Ring, clues: [Clue]) -> Notes {
   require every clue in clues { clue.suits(ring) }
@@ -191,14 +197,16 @@ pub fn deduce(ring: Ring, clues: [Clue]) -> Notes {
   }
 
   // The order doesn't matter: whoever goes on until they're stuck gets at least this far.
-  claim every stuck: Notes {
-    if are_stuck(stuck, ring, clues) { stuck.are_within(result) }
-  }
+  claim is_always_reached(result, ring, clues)
 
   var notes = Notes.blank(ring), has_changed = true
   while has_changed {
+    // The prover can find these two invariants itself, but only by a long search.
+    invariant is_always_reached(notes, ring, clues)
     has_changed = false
     for clue in clues {
+      // As above.
+      invariant is_always_reached(notes, ring, clues)
       guesses = clue.cast(ring).flat_map(move_guesses)
       if apply(edit notes, ring, clue, guesses) { has_changed = true }
       if apply(edit notes, ring, clue, chart_guesses) { has_changed = true }
