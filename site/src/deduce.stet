@@ -203,10 +203,12 @@ pub fn deduce(ring: Ring, clues: [Clue]) -> Notes {
   while has_changed {
     // The prover can find these two invariants itself, but only by a long search.
     invariant is_always_reached(notes, ring, clues)
+
     has_changed = false
     for clue in clues {
       // As above.
       invariant is_always_reached(notes, ring, clues)
+
       guesses = clue.cast(ring).flat_map(move_guesses)
       if apply(edit notes, ring, clue, guesses) { has_changed = true }
       if apply(edit notes, ring, clue, chart_guesses) { has_changed = true }

@@ -62,6 +62,14 @@ pub fn Game.new(take puzzle: Puzzle) -> Game {
 
   var victims = [no_moves; 5]
   for move in Move.all { victims[Int(move)] = first_victims(puzzle, move) }
+
+  // A given entry is true, so it never takes a real victim away.
+  prove every a: Move {
+    every b: Move {
+      if puzzle.answer.chart.beats(a, b) { victims[Int(a)].has(b) }
+    }
+  }
+
   Game { puzzle, notes: Notes { moves, victims } }
 }
 

@@ -42,9 +42,15 @@ spec fn is_wrong(game: Game, subject: Subject) -> Bool {
   match subject {
     :wrestler(wrestler) =>
       wrestler < notes.moves.size and not notes.moves[wrestler].has(answer.moves[wrestler])
-    :entry(Pairing { first, second }) => (answer.chart.beats(first, second)
-        and not notes.may_beat(first, second))
-      or (answer.chart.beats(second, first) and not notes.may_beat(second, first))
+    :entry(Pairing { first, second }) => {
+      (winner, loser) = if answer.chart.beats(first, second) {
+        (first, second)
+      } else {
+        (second, first)
+      }
+
+      winner != loser and not notes.may_beat(winner, loser)
+    }
   }
 }
 
@@ -102,6 +108,7 @@ fn easiest_step(game: Game, subjects: [Subject]) -> Step? {
   steps = subjects.map(subject => Step { subject, reasons: reasons_about(game, subject) })
   useful = steps.filter(step => not step.reasons.is_empty())
   prove if useful.is_empty() { game.is_solved() } by {
+    // Every subject was tried.
     prove every i, subject in subjects {
       steps[i].reasons.is_empty() and has_no_step(game, subject)
     }
@@ -112,6 +119,7 @@ fn easiest_step(game: Game, subjects: [Subject]) -> Step? {
   prove if game.is_solved() { useful.is_empty() } by {
     nothing_is_open_at_the_end(game)
     prove every step in steps { step.reasons.is_empty() } by {
+      // A reason would have to be against a guess that's open.
       if step.reasons.first() is some(reason) { prove is_sound(game, reason) }
     }
   }
@@ -126,29 +134,11 @@ fn subjects_in(ring: Ring) -> List<Subject> {
     + ring.wrestlers().map(wrestler => Subject.wrestler(wrestler))
 }
 
-spec fn are_all_subjects(ring: Ring, subjects: [Subject]) -> Bool {
-  (every wrestler: Wrestler {
-    subjects.has(:wrestler(wrestler)) == (wrestler < ring.size())
-  })
-    and every pairing: Pairing {
-      subjects.has(:entry(pairing)) == (Int(pairing.first) < Int(pairing.second))
-    }
-}
-
 fn is_mistaken(game: Game, subject: Subject) -> Bool {
   claim result == is_wrong(game, subject)
 
   subject.guesses()
     .any(guess => guess.is_true_of(game.puzzle.answer) and not game.notes.allow(guess))
-}
-
-spec fn has_no_step(game: Game, subject: Subject) -> Bool {
-  every guess in subject.guesses() { is_unrefuted(game, guess) }
-}
-
-spec fn is_unrefuted(game: Game, guess: Guess) -> Bool {
-  guess.suits(game.puzzle.ring)
-    and every clue in game.puzzle.clues { not refutes(game.notes, game.puzzle.ring, clue, guess) }
 }
 
 // For each guess that a clue refutes, this gives the easiest such clue.
@@ -251,19 +241,5 @@ fn write_in(edit game: Game, reasons: [Reason]) {
   claim game.puzzle == before.puzzle
   claim if are_true { is_written_in(game, before, reasons) }
 
-  for at, reason in reasons {
-    invariant game.puzzle == before.puzzle
-    invariant if are_true { is_written_in(game, before, reasons[..at]) }
-
-    game.rule_out(reason.guess)
-  }
-}
-
-spec fn is_written_in(game: Game, before: Game, reasons: [Reason]) -> Bool {
-  game.notes.admit(game.puzzle.answer) and every guess: Guess {
-    if guess.suits(game.puzzle.ring) and guess.suits(before.puzzle.ring) {
-      game.notes.allow(guess)
-        == (before.notes.allow(guess) and not reasons.any(reason => reason.guess == guess))
-    }
-  }
+  for reason in reasons { game.rule_out(reason.guess) }
 }

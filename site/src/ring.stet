@@ -59,19 +59,11 @@ pub fn Ring.new(radius: Radius) -> Ring {
 
   var places = List<Place>()
   for row in -radius..radius + 1 {
-    invariant every place: Place {
-      places.has(place) == (is_inside(place, radius) and place.row < row)
-    }
-
-    invariant every i in 1..places.size { comes_before(places[i - 1], places[i]) }
-
     for column in -radius..radius + 1 {
       invariant every place: Place {
         places.has(place)
           == (is_inside(place, radius) and comes_before(place, Place { column, row }))
       }
-
-      invariant every i in 1..places.size { comes_before(places[i - 1], places[i]) }
 
       if (column + row).abs() <= radius { places.push(Place { column, row }) }
     }
@@ -114,8 +106,6 @@ pub fn Ring.bouts(self) -> List<Bout> {
 
   var bouts = List<Bout>()
   for first, neighbors in @neighbors {
-    invariant every bout: Bout { bouts.has(bout) == (bout.first < first and @has_bout(bout)) }
-
     for at, second in neighbors {
       invariant every bout: Bout {
         bouts.has(bout)

@@ -1,5 +1,32 @@
 part of hints
 
+spec fn are_all_subjects(ring: Ring, subjects: [Subject]) -> Bool {
+  (every wrestler: Wrestler {
+    subjects.has(:wrestler(wrestler)) == (wrestler < ring.size())
+  })
+    and every pairing: Pairing {
+      subjects.has(:entry(pairing)) == (Int(pairing.first) < Int(pairing.second))
+    }
+}
+
+spec fn has_no_step(game: Game, subject: Subject) -> Bool {
+  every guess in subject.guesses() { is_unrefuted(game, guess) }
+}
+
+spec fn is_unrefuted(game: Game, guess: Guess) -> Bool {
+  guess.suits(game.puzzle.ring)
+    and every clue in game.puzzle.clues { not refutes(game.notes, game.puzzle.ring, clue, guess) }
+}
+
+spec fn is_written_in(game: Game, before: Game, reasons: [Reason]) -> Bool {
+  game.notes.admit(game.puzzle.answer) and every guess: Guess {
+    if guess.suits(game.puzzle.ring) and guess.suits(before.puzzle.ring) {
+      game.notes.allow(guess)
+        == (before.notes.allow(guess) and not reasons.any(reason => reason.guess == guess))
+    }
+  }
+}
+
 proof fn no_mistake_is_left_out(game: Game, subjects: [Subject]) {
   require are_all_subjects(game.puzzle.ring, subjects)
   require every subject in subjects { not is_wrong(game, subject) }
@@ -28,10 +55,7 @@ proof fn only_the_end_has_no_step(game: Game, subjects: [Subject]) {
     if guess.suits(game.puzzle.ring) { is_unrefuted(game, guess) }
   } by {
     match guess {
-      :uses(wrestler, move) => {
-        prove has_no_step(game, :wrestler(wrestler))
-        prove move_guesses(wrestler)[Int(move)] == guess
-      }
+      :uses(wrestler, move) => prove move_guesses(wrestler)[Int(move)] == guess
       :beats(a, b) => if Int(a) < Int(b) {
         prove has_no_step(game, :entry(Pairing { first: a, second: b }))
       } else if a != b {
@@ -42,7 +66,7 @@ proof fn only_the_end_has_no_step(game: Game, subjects: [Subject]) {
     }
   }
 
-  prove every move: Move { not game.notes.may_beat(move, move) }
+  // A Puzzle promises that true notes are only stuck once they're complete.
   prove are_stuck(game.notes, game.puzzle.ring, game.puzzle.clues)
 }
 
@@ -54,8 +78,8 @@ proof fn nothing_is_open_at_the_end(game: Game) {
   if game.is_solved() { complete_notes_are_exact(game.notes, game.puzzle.answer) }
 }
 
-// From any notes at all, taking hint after hint ends in the answer. Each one undoes a mistake, or
-// else makes none and leaves less in doubt.
+// Only the prover uses this. From any notes at all, taking hint after hint ends in the answer. Each
+// one undoes a mistake, or else makes none and leaves less in doubt.
 pub fn solved_by_hints(take game: Game) -> Game {
   claim terminates
   claim result.puzzle == old game.puzzle and result.is_solved()
@@ -63,7 +87,6 @@ pub fn solved_by_hints(take game: Game) -> Game {
   spec puzzle = game.puzzle
   spec guesses = all_guesses(puzzle.ring)
   while next_hint(game) is some(hint) {
-    invariant game.puzzle == puzzle
     decreases (
       guesses.count(guess => is_lost(game, guess)),
       guesses.count(guess => is_left(game, guess)),
