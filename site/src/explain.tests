@@ -1,6 +1,6 @@
 import random { Rng }
 import ./chart { pairings }
-import ./hints { follow, next_hint }
+import ./hints { Reason, follow, next_hint }
 import ./levels { Billing, Level, MatchNumber }
 import ./samples { small_puzzle }
 import ./setter { set_puzzle }
@@ -76,4 +76,23 @@ test "from a scribbled sheet, each hint names its subject, and concludes with th
   }
 
   expect game.is_solved()
+}
+
+test "each clue is given with just the guesses that it rules out" {
+  game = Game(small_puzzle())
+
+  // Only the wording is tried here, so these reasons are made up.
+  reasons = [
+    Reason { clue: :victory(3, 6), guess: :uses(3, :puma) },
+    Reason { clue: :draw(0, 3), guess: :uses(3, :lightning) },
+    Reason { clue: :victory(3, 6), guess: :uses(3, :volcano) },
+  ]
+
+  step = Step { subject: :wrestler(3), reasons }
+  expect nudge(game, :step(step)) == "Wara’s move can be narrowed down by what’s marked in pink."
+  expect explanation(game, step) == [
+    "Wara beats Nina, which couldn’t happen if Wara used Puma or Volcano.",
+    "Rosa draws with Wara, so they use the same move.",
+    "So Wara uses Condor or Twister.",
+  ]
 }

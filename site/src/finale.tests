@@ -1,5 +1,5 @@
 import test_tabs { BrowserTab, css, wait }
-import ./playing { give, label_of, open_undercard, pick, solve_by_hints }
+import ./playing { give, label_of, open_match, open_undercard, pick, solve_by_hints }
 
 with test_tabs
 
@@ -100,4 +100,33 @@ test "a solved match earns one star, and is still solved when it's opened again"
   expect tab.texts(css(".levels small")) == ["★1"] and hats(tab) == final_hats
   tab.click("Next ring")
   expect tab.address() == "/?match=undercard-2" and tab.is_visible("Pick a wrestler")
+}
+
+test "the page's hints solve a match at other levels too, and each match earns its level a star" {
+  set_time_limit(120s)
+  for code in ["warm_up-1", "main_event-2", "warm_up-9999"] {
+    tab = open_match(code)
+    solve_by_hints(tab)
+    tab.close()
+  }
+
+  expect open_undercard().texts(css(".levels button"))
+    == ["Warm-up ★2", "Undercard", "Main event ★1", "Title night"]
+}
+
+test "a solved ring that Undo has brought back can't be wiped by Redo" {
+  tab = open_undercard()
+  solve_by_hints(tab)
+  for press in ["Start over", "Undo"] { tab.click(press) }
+  tab.press("ctrl+shift+z")
+  expect hats(tab) == final_hats and tab.is_disabled("Redo")
+}
+
+test "if another tab starts over in the middle of the wave, the clues are back at once" {
+  (one, other) = (open_undercard(), open_undercard())
+  solve_by_hints(one)
+  wait(1s)
+  other.click("Start over")
+  wait(100ms)
+  expect hats(one) == "2040044122031" and one.count(css(".bout.given")) == 7
 }

@@ -182,6 +182,10 @@ fn effort_of(game: Game, clue: Clue) -> Int {
 fn Step.effort(self, game: Game) -> Int { @clues().sum(clue => effort_of(game, clue)) }
 
 pub fn Step.clues(self) -> List<Clue> {
+  claim every clue: Clue {
+    result.has(clue) == @reasons.any(reason => reason.clue == clue)
+  }
+
   var clues = List<Clue>()
   for reason in @reasons {
     if not clues.has(reason.clue) { clues.push(reason.clue) }
@@ -191,11 +195,22 @@ pub fn Step.clues(self) -> List<Clue> {
 }
 
 pub fn Step.refuted_by(self, clue: Clue) -> List<Guess> {
+  claim every guess: Guess { result.has(guess) == @reasons.has(Reason { clue, guess }) }
+
   @reasons.filter(reason => reason.clue == clue).map(reason => reason.guess)
 }
 
 // The guesses about the subject that are left after this step.
 pub fn Step.survivors(self, game: Game) -> List<Guess> {
+  // What the hint concludes is what's there once it has been written in.
+  claim every after: Game {
+    if has_followed(after, game, :step(self)) {
+      every guess in @subject.guesses() {
+        if guess.suits(game.puzzle.ring) { result.has(guess) == after.notes.allow(guess) }
+      }
+    }
+  }
+
   @subject.guesses().filter(guess => {
     game.notes.allow(guess) and not @reasons.any(reason => reason.guess == guess)
   })

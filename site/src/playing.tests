@@ -30,5 +30,10 @@ pub fn label_of(tab: BrowserTab, wrestler: Int) -> Text {
 
 // Presses the hint's key until the wave starts.
 pub fn solve_by_hints(tab: BrowserTab) {
-  while tab.count(css(".result-card")) == 0 { tab.press("h") }
+  var presses = 0
+  while tab.count(css(".result-card")) == 0 {
+    tab.press("h")
+    presses += 1
+    expect presses < 1000
+  }
 }
