@@ -6,6 +6,7 @@
 //  V0   .    4    P    T
 //     4    1    V2   C2
 //        0    3    1
+import random { Rng }
 import test_tabs { BrowserTab, css, open_tab }
 
 // The sound is off, since a test that makes any has to run in Chromium, which is much slower.
@@ -35,5 +36,25 @@ pub fn solve_by_hints(tab: BrowserTab) {
     tab.press("h")
     presses += 1
     expect presses < 1000
+  }
+}
+
+// The match, and all that's written on it.
+pub fn sheet_of(tab: BrowserTab) -> List<Text> {
+  wrestlers = List.filled_by(tab.count(css(".wrestler")), wrestler => label_of(tab, wrestler))
+  [tab.address()] + wrestlers + tab.texts(css(".chart-card li"))
+}
+
+// Makes one of a few presses on the first two undercards, so that a sheet often comes round again.
+pub fn press_anything(tab: BrowserTab, edit rng: Rng) {
+  match rng.below(8) {
+    0 => tab.press_in(css("#wrestler-4"), "2")
+    1 => tab.press_in(css("#wrestler-4"), "q")
+    2 => tab.press_in(css("#entry-condor-twister"), "enter")
+    3 => tab.press("backspace")
+    4 => tab.press("ctrl+z")
+    5 => tab.press("ctrl+shift+z")
+    6 => tab.click("Start over")
+    else => tab.click(if tab.is_disabled("Previous match") { "Next match" } else { "Previous match" })
   }
 }

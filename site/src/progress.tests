@@ -1,5 +1,6 @@
+import random
 import test_tabs { BrowserTab, css, open_blank_tab, wait }
-import ./playing { give, label_of, open_match, pick }
+import ./playing { give, label_of, open_match, pick, press_anything, sheet_of, solve_by_hints }
 
 test "progress reads back as it was written" (progress: Progress) {
   expect json.decode<Progress>(json.encode(progress)) == progress
@@ -64,4 +65,29 @@ test "work that can't be saved is still there until the page is closed" with tes
   for level in ["Warm-up", "Undercard"] { tab.click(level) }
   expect label_of(tab, 4) == "Carmen: Puma"
   expect tab.has_text(css("[role=alert]"), "couldn't be saved")
+}
+
+// A killed browser may have lost the last minute of any other area.
+fn after_a_crash(tab: BrowserTab) -> BrowserTab {
+  survivor = open_blank_tab(browser: "after a crash")
+  for key in tab.stored_keys(:unsent) { survivor.store(:unsent, key, tab.stored(:unsent, key)) }
+  survivor.visit("/")
+  survivor
+}
+
+test "whatever the player has done is in the storage that outlasts a crash" with test_tabs {
+  set_time_limit(120s)
+  tab = open_match("warm_up-1")
+  solve_by_hints(tab)
+  tab.click("Undercard")
+  var rng = random.new(each(1..=4))
+  for _ in 0..30 { press_anything(tab, edit rng) }
+
+  survivor = after_a_crash(tab)
+  expect survivor.address() == tab.address()
+  expect survivor.texts(css(".levels button")) == tab.texts(css(".levels button"))
+  for code in ["warm_up-1", "undercard-1", "undercard-2"] {
+    for shown in [tab, survivor] { shown.visit("/?match={code}") }
+    expect sheet_of(survivor) == sheet_of(tab)
+  }
 }
