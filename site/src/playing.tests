@@ -55,6 +55,7 @@ pub fn press_anything(tab: BrowserTab, edit rng: Rng) {
     4 => tab.press("ctrl+z")
     5 => tab.press("ctrl+shift+z")
     6 => tab.click("Start over")
-    else => tab.click(if tab.is_disabled("Previous match") { "Next match" } else { "Previous match" })
+    else =>
+      tab.click(if tab.is_disabled("Previous match") { "Next match" } else { "Previous match" })
   }
 }

@@ -1,5 +1,5 @@
 import random
-import test_tabs { BrowserTab, css, open_blank_tab, wait }
+import test_tabs { BrowserTab, css, open_blank_tab, open_tab, wait }
 import ./playing { give, label_of, open_match, pick, press_anything, sheet_of, solve_by_hints }
 
 test "progress reads back as it was written" (progress: Progress) {
@@ -26,6 +26,17 @@ test "a save from the first version comes back" with test_tabs {
   expect tab.is_visible("No. 2")
   tab.click("Previous match")
   expect tab.is_visible("¡Bravo! You’ve solved it.")
+}
+
+test "new work is added to a save from the first version, and isn't undone by it" with test_tabs {
+  tab = open_with(first_save)
+  pick(tab, 36)
+  tab.click("Erase")
+  tab.reload()
+  for shown in [tab, after_a_crash(tab)] {
+    expect label_of(shown, 36) == "Paola: no move yet, 0 wins"
+    expect shown.is_visible("Condor beats Twister") and shown.texts(css(".levels small")) == ["★1"]
+  }
 }
 
 test "saved notes that change what's given are left out, and the other matches are kept"
@@ -69,7 +80,7 @@ test "work that can't be saved is still there until the page is closed" with tes
 
 // A killed browser may have lost the last minute of any other area.
 fn after_a_crash(tab: BrowserTab) -> BrowserTab {
-  survivor = open_blank_tab(browser: "after a crash")
+  survivor = open_tab("/", browser: "after a crash")
   for key in tab.stored_keys(:unsent) { survivor.store(:unsent, key, tab.stored(:unsent, key)) }
   survivor.visit("/")
   survivor

@@ -12,7 +12,13 @@ import ./panpipes
 import ./progress { Progress }
 import ./ring { Wrestler }
 
-live saved = storage.slot("progress", Progress(), on.outside_change: hear_other_tab())
+// Only `:unsent` outlasts a crash. The first version saved in `:local`, so a player who has nothing
+// newer starts from what's there.
+live first_save = storage.slot("progress", Progress())
+
+live saved =
+  storage.slot("progress", @first_save.value, area: :unsent, on.outside_change: hear_other_tab())
+
 pub live progress = @saved.value
 
 pub var billing = addressed_billing() else @progress.latest()

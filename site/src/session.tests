@@ -1,5 +1,5 @@
 import random
-import test_tabs { css, open_tab, wait }
+import test_tabs { TabStorageArea, css, open_tab, wait }
 import ./playing { give, label_of, open_match, open_undercard, pick }
 
 with test_tabs
@@ -77,7 +77,7 @@ test "a tab on another match leaves this one alone" {
 
 test "the game can be played when what was saved is damaged, or nothing can be saved" {
   tab = open_undercard()
-  tab.store(:local, "progress", `{"recent": 7}`)
+  for area in [TabStorageArea.local, :unsent] { tab.store(area, "progress", `{"recent": 7}`) }
   tab.reload()
   tab.set_storage_full(true)
   give(tab, 4, "Puma")
