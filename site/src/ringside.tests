@@ -42,6 +42,14 @@ test "a hint goes when the player closes it, writes something or changes match" 
   }
 }
 
+test "a hint that a change has put away stays away when the change is taken back" {
+  tab = open_undercard()
+  for press in ["Hint", "Why?", "Condor or Twister?", "Undo"] { tab.click(press) }
+  expect tab.count(css(".hint")) == 0
+  tab.press("h")
+  expect tab.is_visible("Why?") and tab.is_visible("Puma or Twister?")
+}
+
 test "a hint points out a mistake before anything else" {
   tab = open_undercard()
   give(tab, 1, "Puma")
