@@ -1,5 +1,6 @@
+import random
 import test_tabs { css }
-import ./playing { give, label_of, open_match, open_undercard }
+import ./playing { give, label_of, open_match, open_undercard, press_anything, sheet_of }
 
 with test_tabs
 
@@ -48,6 +49,24 @@ test "a hint that a change has put away stays away when the change is taken back
   expect tab.count(css(".hint")) == 0
   tab.press("h")
   expect tab.is_visible("Why?") and tab.is_visible("Puma or Twister?")
+}
+
+test "a hint shows from when it's asked for until the sheet next changes, and at no other time" {
+  set_time_limit(120s)
+  tab = open_undercard()
+  var rng = random.new(each(1..=3)), is_wanted = false
+  for _ in 0..50 {
+    if not is_wanted and rng.below(4) == 0 {
+      tab.click("Hint")
+      is_wanted = true
+    } else {
+      before = sheet_of(tab)
+      press_anything(tab, edit rng)
+      if sheet_of(tab) != before { is_wanted = false }
+    }
+
+    expect tab.is_visible(css(".hint")) == is_wanted and tab.is_visible(css(".marked")) == is_wanted
+  }
 }
 
 test "a hint points out a mistake before anything else" {
