@@ -13,6 +13,13 @@ pub live hint = if @asked_about == session.game { next_hint(session.game) } else
 pub live subject = @hint?.subject()
 pub live clues = if @hint is some(:step(step)) { step.clues() } else { List<Clue>() }
 
+// Otherwise the hint would come back if the game came round to where it was.
+task forget_old_hint {
+  restart on session.game
+
+  if @asked_about != session.game { put_away() }
+}
+
 pub fn go_on() {
   match @hint {
     none => (@asked_about, @is_explained) = (some(copy session.game), false)
