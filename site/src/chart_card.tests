@@ -34,6 +34,14 @@ test "an entry goes one way, then the other, and then blank, and its arrow point
   expect entry(tab, "lightning-twister") == "Lightning or Twister?"
 }
 
+test "a key that's held down turns an entry once" {
+  tab = open_undercard()
+  tab.focus("Condor or Puma?")
+  tab.key_down("space")
+  tab.key_repeat("space")
+  expect entry(tab, "condor-puma") == "Condor beats Puma"
+}
+
 test "a given entry can't be turned" {
   tab = open_undercard()
   tab.press_in(css("#entry-twister-volcano"), "enter")

@@ -1,4 +1,4 @@
-import test_tabs { css }
+import test_tabs { css, wait }
 import ./playing { label_of, open_undercard }
 
 with test_tabs
@@ -21,4 +21,14 @@ test "keys change nothing when nobody is selected, or a named wrestler is" {
   tab = open_undercard()
   for key in ["1", "left", "right", "1", "w", "backspace"] { tab.press(key) }
   expect label_of(tab, 10) == "Benita: Puma (given)" and tab.is_disabled("Undo")
+}
+
+test "Space on a wrestler doesn't scroll the ring away" {
+  tab = open_undercard()
+  tab.resize(800, 500)
+  tab.press("left")
+  before = tab.bounding_box(css("main"))
+  tab.press("space")
+  wait(1s)
+  expect tab.bounding_box(css("main")) == before
 }
