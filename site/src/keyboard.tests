@@ -1,5 +1,5 @@
-import test_tabs { css, wait }
-import ./playing { label_of, open_undercard }
+import test_tabs { css, open_tab, wait }
+import ./playing { label_of, open_undercard, sheet_of }
 
 with test_tabs
 
@@ -31,4 +31,30 @@ test "Space on a wrestler doesn't scroll the ring away" {
   tab.press("space")
   wait(1s)
   expect tab.bounding_box(css("main")) == before
+}
+
+// These are parts of a drawing, so the browser gives them none of a button's ways.
+const drawn_button = `[role="button"]:focus`
+
+test "on every drawn button that Tab reaches, a held Enter or Space does what one click does" {
+  set_time_limit(120s)
+  key = each("enter", "space")
+  (typed, clicked) = (open_tab("/"), open_tab("/", browser: "with a mouse"))
+  for tab in [typed, clicked] { tab.resize(800, 400) }
+  var tried = Set<Text>()
+  for _ in 0..40 {
+    for tab in [typed, clicked] { tab.press("tab") }
+    if typed.count(css(drawn_button)) == 0 { continue }
+    tried.add(typed.attribute(css(drawn_button), "id") else panic("a drawn button has an id"))
+    before = typed.bounding_box(css("main"))
+    typed.key_down(key)
+    typed.key_repeat(key)
+    typed.key_up(key)
+    clicked.fire_event(css(drawn_button), "click")
+    wait(300ms)
+    expect sheet_of(typed) == sheet_of(clicked) and typed.bounding_box(css("main")) == before
+  }
+
+  // There's one stop in the ring, and one for each entry of the chart.
+  expect tried.size == 11
 }
