@@ -79,8 +79,8 @@ view Entry(pairing: Pairing) {
     aria-label={label}
     aria-disabled={is_given or session.is_solved}
     on.click={session.cycle_entry(pairing)}
-    on.keydown.enter={session.cycle_entry(pairing)}
-    on.keydown.space.prevent={session.cycle_entry(pairing)}
+    on.keydown.enter={if not event.repeat { session.cycle_entry(pairing) }}
+    on.keydown.space.prevent={if not event.repeat { session.cycle_entry(pairing) }}
   >
     <circle class="reach" r="21"/>
     <circle class="disk" r="15"/>

@@ -33,6 +33,7 @@ pub view Contender(wrestler: Wrestler) {
     on.click={session.select(wrestler)}
     on.focus={session.select(wrestler)}
     on.keydown.enter={session.select(wrestler)}
+    on.keydown.space.prevent={session.select(wrestler)}
   >
     <circle class="halo" r="48"/>
     if @golden.has(wrestler) { <polygon class="glory" points={glory}/> }

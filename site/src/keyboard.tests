@@ -46,13 +46,13 @@ test "on every drawn button that Tab reaches, a held Enter or Space does what on
     for tab in [typed, clicked] { tab.press("tab") }
     if typed.count(css(drawn_button)) == 0 { continue }
     tried.add(typed.attribute(css(drawn_button), "id") else panic("a drawn button has an id"))
-    before = typed.bounding_box(css("main"))
     typed.key_down(key)
     typed.key_repeat(key)
     typed.key_up(key)
     clicked.fire_event(css(drawn_button), "click")
     wait(300ms)
-    expect sheet_of(typed) == sheet_of(clicked) and typed.bounding_box(css("main")) == before
+    expect sheet_of(typed) == sheet_of(clicked)
+    expect typed.bounding_box(css("main")) == clicked.bounding_box(css("main"))
   }
 
   // There's one stop in the ring, and one for each entry of the chart.
