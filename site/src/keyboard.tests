@@ -1,5 +1,5 @@
 import test_tabs { css, open_tab, wait }
-import ./playing { label_of, open_undercard, sheet_of }
+import ./playing { label_of, open_match, open_undercard, sheet_of, solve_by_hints }
 
 with test_tabs
 
@@ -57,4 +57,12 @@ test "on every drawn button that Tab reaches, a held Enter or Space does what on
 
   // There's one stop in the ring, and one for each entry of the chart.
   expect tried.size == 11
+}
+
+test "the focus still shows once the ring has been solved from the keyboard" {
+  tab = open_match("warm_up-1")
+  for key in ["left", "left"] { tab.press(key) }
+  solve_by_hints(tab)
+  expect tab.is_focused(css("#wrestler-2"))
+  expect tab.is_visible(css(`#wrestler-2[aria-pressed="true"] .halo, #wrestler-2 .focus-ring`))
 }
