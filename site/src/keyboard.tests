@@ -1,3 +1,4 @@
+import random
 import test_tabs { css, open_tab, wait }
 import ./playing { label_of, open_match, open_undercard, sheet_of, solve_by_hints }
 
@@ -65,4 +66,20 @@ test "the focus still shows once the ring has been solved from the keyboard" {
   solve_by_hints(tab)
   expect tab.is_focused(css("#wrestler-2"))
   expect tab.is_visible(css(`#wrestler-2[aria-pressed="true"] .halo, #wrestler-2 .focus-ring`))
+}
+
+test "a wrestler is ringed just while she has the keyboard's focus, whoever is selected" {
+  set_time_limit(120s)
+  tab = open_match("warm_up-1")
+  is_solved = each(false, true)
+  if is_solved { solve_by_hints(tab) }
+  keys = ["left", "right", "up", "down", "tab", "shift+tab", "1", "h"]
+  var rng = random.new(1)
+  for _ in 0..40 {
+    tab.press(keys[rng.below(keys.size)])
+    for wrestler in 0..7 {
+      expect tab.is_visible(css("#wrestler-{wrestler} .focus-ring"))
+        == tab.is_focused(css("#wrestler-{wrestler}"))
+    }
+  }
 }
