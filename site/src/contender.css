@@ -1,4 +1,3 @@
-/* The halo shows the focus, which is always on the selected wrestler. */
 .wrestler { cursor: pointer; outline: none; -webkit-tap-highlight-color: transparent }
 .halo { fill: transparent; transition: fill 0.15s }
 .wrestler:hover .halo { fill: #ffffff26 }
@@ -9,6 +8,11 @@
 }
 .wrestler[aria-pressed="true"] { --swirling: running }
 .wrestler.marked .halo { stroke: var(--marked); stroke-width: 4 }
+
+/* This stands in for the outline. It's light on dark, to show on the mat and on a champion's rays. */
+.focus-ring { visibility: hidden; fill: none; stroke: var(--ink); stroke-width: 4; pointer-events: none }
+.focus-ring circle + circle { stroke: #fff; stroke-width: 2; stroke-dasharray: 7 4 }
+.wrestler:focus-visible .focus-ring { visibility: visible }
 
 .glory { fill: var(--cream); animation: glory 0.6s ease-out }
 

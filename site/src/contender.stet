@@ -51,6 +51,7 @@ pub view Contender(wrestler: Wrestler) {
         complexion={wrestler * 7 % 11 % 3}
       />
     </g>
+    <g class="focus-ring"><circle r="52"/><circle r="52"/></g>
   </g>
 }
 

@@ -65,7 +65,7 @@ test "the focus still shows once the ring has been solved from the keyboard" {
   for key in ["left", "left"] { tab.press(key) }
   solve_by_hints(tab)
   expect tab.is_focused(css("#wrestler-2"))
-  expect tab.is_visible(css(`#wrestler-2[aria-pressed="true"] .halo, #wrestler-2 .focus-ring`))
+  expect tab.is_visible(css("#wrestler-2 .focus-ring"))
 }
 
 test "a wrestler is ringed just while she has the keyboard's focus, whoever is selected" {
