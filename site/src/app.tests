@@ -65,3 +65,18 @@ test "the last level is still on a phone's screen once stars have been earned" {
   box = tab.bounding_box("Title night ★12")
   expect box.x + box.width <= 360.0
 }
+
+// The page clips what doesn't fit, so nobody could scroll to it.
+test "every button is within the screen's width, however many stars there are" {
+  set_time_limit(120s)
+  tab = open_with_stars(each(0, 1, 99, 9999))
+  tab.press("h")
+  for width in [320, 360, 390, 412, 639, 640, 820, 1119, 1120, 1360] {
+    for height in [360, 1200] {
+      tab.resize(width, height)
+      for box in tab.bounding_boxes(css(`button, [role="button"]`)) {
+        expect box.x >= 0.0 and box.x + box.width <= F64(width)
+      }
+    }
+  }
+}
