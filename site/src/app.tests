@@ -71,7 +71,7 @@ test "every button is within the screen's width, however many stars there are" {
   set_time_limit(120s)
   tab = open_with_stars(each(0, 1, 99, 9999))
   tab.press("h")
-  for width in [320, 360, 390, 412, 639, 640, 820, 1119, 1120, 1360] {
+  for width in [320, 360, 390, 412, 639, 640, 820, 1119, 1120, 1280] {
     for height in [360, 1200] {
       tab.resize(width, height)
       for box in tab.bounding_boxes(css(`button, [role="button"]`)) {

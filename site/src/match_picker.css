@@ -25,6 +25,11 @@
 .number span { display: flex; gap: 0.2rem; align-items: center; justify-content: center; min-width: 3.2rem }
 .number span :global(svg) { color: var(--good) }
 
+/* Where room is short, stars go under the title, so that earning them doesn't widen the buttons. */
+@media (width < 80rem) {
+  .levels small { display: block; line-height: 1 }
+}
+
 @media (width < 70rem) {
   .levels { order: 1; margin: 0 }
   .number { order: 3; margin-left: auto }
