@@ -21,3 +21,15 @@ test "steps go straight across, zigzag up and down, and stop at the ropes" {
   expect ring.step(1, :down) == 5 and ring.step(5, :down) == 9 and ring.step(9, :up) == 5
   expect ring.step(6, :right) == 6 and ring.step(1, :up) == 1 and ring.step(11, :up) == 6
 }
+
+test "steps lead from the middle to every wrestler" {
+  ring = Ring(each(1, 2, 3))
+  var reached = Set.of([ring.center()])
+  for _ in 0..ring.size() {
+    for wrestler in copy reached {
+      for direction in Direction.all { reached.add(ring.step(wrestler, direction)) }
+    }
+  }
+
+  expect reached.size == ring.size()
+}
