@@ -17,7 +17,7 @@ pub fn name_of(wrestler: Wrestler) -> Text { names[wrestler] }
 
 // Joins words as in "a, b or c".
 pub fn series(words: [Text], conjunction: Str) -> Text {
-  last = words.last() else return ""
+  last = words.last() else panic("a series has a word")
   if words.size == 1 { return last }
   "{words[..words.size - 1].join(", ")} {conjunction} {last}"
 }
