@@ -1,6 +1,7 @@
-import test_tabs { css }
-import ./playing { give, open_undercard }
+import test_tabs { BrowserTab, css }
+import ./playing { fill_chart, fill_ring, give, open_undercard }
 import ./shapes { arrow, equals_sign }
+import ./words { name_of }
 
 with test_tabs
 
@@ -46,6 +47,47 @@ test "a hat turns red once its number is out of reach" {
   give(tab, 6, "Lightning")
   expect tab.count(css("#wrestler-5 .hat.broken")) == 1
   expect tab.attribute(css("#wrestler-5"), "aria-description") == "Her number can’t be met."
+}
+
+// The moves whose rows are red, and then the wrestlers whose hats are.
+fn red_rows_and_hats(tab: BrowserTab) -> List<Text> {
+  hats = List.filled_by(19, i => i).filter(i => tab.is_visible(css("#wrestler-{i} .hat.broken")))
+  tab.texts(css("li.broken b")) + hats.map(name_of)
+}
+
+test "one backward arrow turns two rows red, and leaves the right hats green" {
+  tab = open_undercard()
+  fill_ring(tab)
+  tab.click("Lightning or Twister?")
+  fill_chart(tab)
+  expect tab.is_visible("Twister beats Lightning")
+  expect red_rows_and_hats(tab) == ["Lightning", "Twister"] and tab.count(css(".bout.broken")) == 0
+  expect tab.count(css(".hat.met")) == 13 and tab.count(css(".result-card")) == 0
+}
+
+test "under a red row, a hat is red only once the arrows put her number out of reach" {
+  tab = open_undercard()
+  for other in ["Twister", "Volcano"] { tab.click("Condor or {other}?") }
+  expect red_rows_and_hats(tab) == ["Condor"] and tab.count(css(".bout.broken")) == 0
+  expect tab.is_visible("1 clue can’t be met as things stand. Look for the red marks.")
+  tab.click("Condor or Puma?")
+  expect red_rows_and_hats(tab) == ["Condor", "Nina", "Leonor"]
+  expect tab.count(css(".bout.broken")) == 0
+}
+
+test "a backward arrow that gives a wrestler an extra win turns just her hat red" {
+  tab = open_undercard()
+  fill_ring(tab)
+  for _ in 0..2 { tab.click(css("#entry-condor-puma")) }
+  fill_chart(tab)
+  expect tab.is_visible("Condor beats Puma")
+  expect red_rows_and_hats(tab) == ["Condor", "Puma", "Leonor"]
+}
+
+test "a move whose row isn't red still has to beat two" {
+  tab = open_undercard()
+  give(tab, 6, "Volcano")
+  expect red_rows_and_hats(tab) == ["Nina"]
 }
 
 test "a draw is an equals sign, and a win or a loss is an arrow" {

@@ -1,5 +1,7 @@
 import test_tabs { BrowserTab, css, wait }
-import ./playing { give, label_of, open_match, open_undercard, pick, solve_by_hints }
+import ./playing {
+  fill_chart, fill_ring, give, label_of, open_match, open_undercard, pick, solve_by_hints,
+}
 
 with test_tabs
 
@@ -13,24 +15,6 @@ with test_tabs
 const final_hats = "2203140014224122031"
 
 fn hats(tab: BrowserTab) -> Text { tab.texts(css(".arena .hat text")).join("") }
-
-fn fill_ring(tab: BrowserTab) {
-  for wrestler in [1, 9] { give(tab, wrestler, "Lightning") }
-  for wrestler in [2, 4, 6, 8, 13, 16] { give(tab, wrestler, "Puma") }
-  for wrestler in [12, 17, 18] { give(tab, wrestler, "Twister") }
-}
-
-fn fill_chart(tab: BrowserTab) {
-  for entry in ["condor-twister", "puma-volcano", "lightning-twister"] {
-    tab.click(css("#entry-{entry}"))
-  }
-
-  for entry in [
-    "condor-puma", "condor-volcano", "puma-lightning", "puma-twister", "lightning-volcano",
-  ] {
-    for _ in 0..2 { tab.click(css("#entry-{entry}")) }
-  }
-}
 
 test "the wave waits for both the ring and the chart, and then crosses from left to right" {
   tab = open_undercard()

@@ -29,6 +29,26 @@ pub fn label_of(tab: BrowserTab, wrestler: Int) -> Text {
   tab.attribute(css("#wrestler-{wrestler}"), "aria-label") else panic("every wrestler has a label")
 }
 
+// Gives everyone on the first undercard her right move.
+pub fn fill_ring(tab: BrowserTab) {
+  for wrestler in [1, 9] { give(tab, wrestler, "Lightning") }
+  for wrestler in [2, 4, 6, 8, 13, 16] { give(tab, wrestler, "Puma") }
+  for wrestler in [12, 17, 18] { give(tab, wrestler, "Twister") }
+}
+
+// Sets the first undercard's blank entries as its answer has them.
+pub fn fill_chart(tab: BrowserTab) {
+  for entry in ["condor-twister", "puma-volcano", "lightning-twister"] {
+    tab.click(css("#entry-{entry}"))
+  }
+
+  for entry in [
+    "condor-puma", "condor-volcano", "puma-lightning", "puma-twister", "lightning-volcano",
+  ] {
+    for _ in 0..2 { tab.click(css("#entry-{entry}")) }
+  }
+}
+
 // Presses the hint's key until the wave starts.
 pub fn solve_by_hints(tab: BrowserTab) {
   var presses = 0
