@@ -15,6 +15,12 @@ test "the help opens, keeps its keys from the ring, and closes" {
   expect tab.count(css("dialog")) == 0 and label_of(tab, 4) == "Carmen: no move yet"
 }
 
+test "the help says what red and green mean on a hat" {
+  tab = open_undercard()
+  tab.click("How to play")
+  expect tab.has_text(css("dialog"), each("A hat turns red when", "Her number turns green when"))
+}
+
 test "sound stays off once it's turned off" {
   tab = open_tab("/")
   tab.click("Turn sound off")

@@ -1,13 +1,13 @@
 // Reasoning as a person does it: suppose something, look at one clue, and rule the supposition out
 // if that clue could no longer be true. There's no search, so what this solves takes no guessing.
 import ./clues { Answer, Clue }
-import ./moves { Move, MoveSet, fills, is_a_pair, pairs }
+import ./moves { Move, MoveSet, fills, is_a_pair, move_sets, pairs }
 import ./notes { Guess, Notes, complete_notes_are_exact }
 import ./ring { Ring, Wrestler }
 
 part proofs/deduce
 
-// Whether `move` could beat just these two, and so lose to the other two.
+// Whether `move` could beat just these moves, and so lose to the others.
 pub fn could_beat_just(notes: Notes, move: Move, victims: MoveSet) -> Bool {
   claim every answer: Answer {
     if notes.admit(answer) and victims == answer.chart.victims_of(move) { result }
@@ -115,6 +115,21 @@ pub fn could_hold(notes: Notes, ring: Ring, clue: Clue) -> Bool {
     :charted(winner, loser) => notes.may_beat(winner, loser)
     :two_each(move) => could_beat_two(notes, move)
   }
+}
+
+// What the red marks go by. It's `could_hold`, except that a move which can no longer beat just two
+// isn't held to that rule on a hat, since its row is marked for that already. A deduction mustn't
+// go by this, as it would miss what follows from a hat and that rule together.
+pub fn could_be_met(notes: Notes, ring: Ring, clue: Clue) -> Bool {
+  require notes.moves.size == ring.size() and clue.suits(ring)
+
+  if could_hold(notes, ring, clue) { return true }
+  :wins(wrestler, count) = clue else return false
+  Move.all.any(move => {
+    notes.moves[wrestler].has(move)
+      and not could_beat_two(notes, move)
+      and move_sets.any(victims => could_win_by(notes, ring.neighbors[wrestler], move, victims, count))
+  })
 }
 
 pub fn refutes(notes: Notes, ring: Ring, clue: Clue, guess: Guess) -> Bool {

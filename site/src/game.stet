@@ -1,7 +1,7 @@
 // A puzzle, and what the player has written on it.
 import ./chart { Outcome }
 import ./clues { Answer, Clue }
-import ./deduce { complete_notes_decide, could_hold }
+import ./deduce { complete_notes_decide, could_be_met }
 import ./moves { Move, MoveSet, all_moves, no_moves, only }
 import ./notes { Guess, Notes, complete_notes_admit_one_answer }
 import ./puzzle { Puzzle }
@@ -235,24 +235,24 @@ pub fn Game.broken_clues(self) -> List<Clue> {
 
   // No clue is passed over before then, either.
   claim every clue in @puzzle.clues {
-    result.has(clue) == not could_hold(@notes, @puzzle.ring, clue)
+    result.has(clue) == not could_be_met(@notes, @puzzle.ring, clue)
   }
 
   prove every answer: Answer {
     if @notes.are_complete() and @notes.admit(answer) {
       every clue in @puzzle.clues {
-        could_hold(@notes, @puzzle.ring, clue) == clue.is_true_of(@puzzle.ring, answer)
+        could_be_met(@notes, @puzzle.ring, clue) == clue.is_true_of(@puzzle.ring, answer)
       }
     }
   } by {
     prove every clue in @puzzle.clues {
-      could_hold(@notes, @puzzle.ring, clue) == clue.is_true_of(@puzzle.ring, answer)
+      could_be_met(@notes, @puzzle.ring, clue) == clue.is_true_of(@puzzle.ring, answer)
     } by {
       complete_notes_decide(@notes, @puzzle.ring, clue, answer)
     }
   }
 
-  @puzzle.clues.filter(clue => not could_hold(@notes, @puzzle.ring, clue))
+  @puzzle.clues.filter(clue => not could_be_met(@notes, @puzzle.ring, clue))
 }
 
 // How a bout ends, by the result that's given or else by the notes.

@@ -1,5 +1,5 @@
 import ./chart { pairings }
-import ./deduce { chart_rules }
+import ./deduce { chart_rules, could_hold }
 import ./ring { Ring }
 import ./samples { small_answer, small_puzzle }
 

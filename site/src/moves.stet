@@ -16,6 +16,8 @@ MoveSet is Json
 pub const no_moves = MoveSet { bits: 0 }
 pub const all_moves = MoveSet { bits: 31 }
 
+pub const move_sets = List.filled_by(32, bits => MoveSet { bits: u8(bits) })
+
 // The ten sets of two moves.
 pub const pairs = [u8(3), 5, 6, 9, 10, 12, 17, 18, 20, 24].map(bits => MoveSet { bits })
 

@@ -62,6 +62,12 @@ pub view HelpDialog(on.close) {
       "The small dark ones follow from what you’ve written. Every ring has one answer, and none "
       "takes guessing, though Main event and Title night call for crossing moves out."
     </p>
+    <p>
+      "A hat turns red when what you’ve written puts her number out of reach. That counts on her "
+      "move beating just two others, unless its row in the chart is red. Her number turns green "
+      "when all of her bouts are settled and she wins just that many, though her move may still be "
+      "wrong."
+    </p>
     <p>"A good start is an arrow between two colored skirts, since it belongs in the chart too."</p>
     <details>
       <summary>"Keys"</summary>

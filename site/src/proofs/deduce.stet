@@ -52,6 +52,7 @@ pub proof fn complete_notes_decide(notes: Notes, ring: Ring, clue: Clue, answer:
   require notes.are_complete() and notes.admit(answer)
   require notes.moves.size == ring.size() and clue.suits(ring)
   claim could_hold(notes, ring, clue) == clue.is_true_of(ring, answer)
+  claim could_be_met(notes, ring, clue) == clue.is_true_of(ring, answer)
 
   complete_notes_are_exact(notes, answer)
   if clue is :wins(wrestler, count) {
