@@ -1,7 +1,8 @@
 // Reasoning as a person does it: suppose something, look at one clue, and rule the supposition out
 // if that clue could no longer be true. There's no search, so what this solves takes no guessing.
 import ./clues { Answer, Clue }
-import ./moves { Move, MoveSet, fills, is_a_pair, move_sets, pairs }
+import ./filling { Filling, is_lopsided }
+import ./moves { Move, MoveSet, fills, is_a_move_set, is_a_pair, move_sets, pairs }
 import ./notes { Guess, Notes, complete_notes_are_exact }
 import ./ring { Ring, Wrestler }
 
@@ -128,7 +129,9 @@ pub fn could_be_met(notes: Notes, ring: Ring, clue: Clue) -> Bool {
   Move.all.any(move => {
     notes.moves[wrestler].has(move)
       and not could_beat_two(notes, move)
-      and move_sets.any(victims => could_win_by(notes, ring.neighbors[wrestler], move, victims, count))
+      and move_sets.any(
+        victims => could_win_by(notes, ring.neighbors[wrestler], move, victims, count)
+      )
   })
 }
 

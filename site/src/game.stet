@@ -1,7 +1,8 @@
 // A puzzle, and what the player has written on it.
 import ./chart { Outcome }
 import ./clues { Answer, Clue }
-import ./deduce { complete_notes_decide, could_be_met }
+import ./deduce { a_filling_clears, complete_notes_decide, could_be_met }
+import ./filling { Filling }
 import ./moves { Move, MoveSet, all_moves, no_moves, only }
 import ./notes { Guess, Notes, complete_notes_admit_one_answer }
 import ./puzzle { Puzzle }
@@ -221,6 +222,11 @@ pub fn Game.broken_clues(self) -> List<Clue> {
     }
   }
 
+  // Nor can it be met with an unfair chart, so a wrong row is never blamed on a hat or a result.
+  claim every filling: Filling {
+    every clue in result { not filling.clears(@notes, @puzzle.ring, clue) }
+  }
+
   // A player who has made no mistake is never told of one.
   claim if @notes.admit(@puzzle.answer) { result.is_empty() }
 
@@ -250,6 +256,14 @@ pub fn Game.broken_clues(self) -> List<Clue> {
     } by {
       complete_notes_decide(@notes, @puzzle.ring, clue, answer)
     }
+  }
+
+  prove every filling: Filling {
+    every clue in @puzzle.clues {
+      if filling.clears(@notes, @puzzle.ring, clue) { could_be_met(@notes, @puzzle.ring, clue) }
+    }
+  } by {
+    a_filling_clears(@notes, @puzzle.ring, clue, filling)
   }
 
   @puzzle.clues.filter(clue => not could_be_met(@notes, @puzzle.ring, clue))

@@ -91,3 +91,5 @@ pub proof fn is_a_pair(moves: MoveSet) {
   require moves.size() == 2
   claim pairs.has(moves)
 }
+
+pub proof fn is_a_move_set(moves: MoveSet) { claim move_sets.has(moves) }

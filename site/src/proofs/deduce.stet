@@ -75,3 +75,43 @@ pub proof fn complete_notes_decide(notes: Notes, ring: Ring, clue: Clue, answer:
     }
   }
 }
+
+proof fn lopsided_cannot_beat_two(notes: Notes, move: Move) {
+  require is_lopsided(notes, move) and not notes.may_beat(move, move)
+  claim not could_beat_two(notes, move)
+
+  prove every victims in pairs { not could_beat_just(notes, move, victims) }
+}
+
+// One way to finish the sheet is enough to keep a clue from turning red, whatever else is wrong.
+pub proof fn a_filling_clears(notes: Notes, ring: Ring, clue: Clue, filling: Filling) {
+  require filling.clears(notes, ring, clue) and every move: Move { not notes.may_beat(move, move) }
+  claim could_be_met(notes, ring, clue)
+
+  prove every move: Move { could_beat_just(notes, move, filling.victims[Int(move)]) }
+
+  match clue {
+    :wins(wrestler, count) => {
+      spec move = filling.moves[wrestler]
+      spec victims = filling.victims[Int(move)]
+      spec rivals = ring.neighbors[wrestler]
+      prove count == rivals.count(rival => victims.has(filling.moves[rival]))
+      prove win_bounds(notes, rivals, victims).0 <= count <= win_bounds(notes, rivals, victims).1
+      prove could_win_by(notes, rivals, move, victims, count)
+      if victims.size() == 2 {
+        is_a_pair(victims)
+        prove could_win(notes, ring, wrestler, count)
+      } else {
+        is_a_move_set(victims)
+        lopsided_cannot_beat_two(notes, move)
+      }
+    }
+    :two_each(move) => is_a_pair(filling.victims[Int(move)])
+    :victory(winner, loser) => {
+      prove notes.may_beat(filling.moves[winner], filling.moves[loser])
+      prove could_beat(notes, winner, loser)
+    }
+    :draw(first, second) => prove notes.moves[second].has(filling.moves[first])
+    :named(_, _) | :charted(_, _) => {}
+  }
+}
