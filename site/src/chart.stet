@@ -27,6 +27,15 @@ pub fn Chart.from_circle(circle: [Move; 5]) -> Chart? {
     victims[Int(move)] = only(circle[(seat + 1) % 5]).plus(circle[(seat + 2) % 5])
   }
 
+  Chart.of(victims)
+}
+
+pub fn Chart.of(victims: [MoveSet; 5]) -> Chart? {
+  claim (result is not none) == every move: Move { is_fair(victims, move) }
+  claim if result is some(chart) {
+    every move: Move { chart.victims_of(move) == victims[Int(move)] }
+  }
+
   if not Move.all.all(move => is_fair(victims, move)) { return none }
   Chart { victims }
 }

@@ -1,7 +1,7 @@
 // A puzzle, and what the player has written on it.
-import ./chart { Outcome }
+import ./chart { Chart, Outcome }
 import ./clues { Answer, Clue }
-import ./deduce { a_filling_clears, complete_notes_decide, could_be_met }
+import ./deduce { a_filling_clears, complete_notes_decide, could_be_met, full_row_has_two }
 import ./filling { Filling }
 import ./moves { Move, MoveSet, all_moves, no_moves, only }
 import ./notes { Guess, Notes, complete_notes_admit_one_answer }

@@ -24,6 +24,8 @@ pub type Puzzle {
   claim Move.all.count(move => is_anyone_named(@clues, move)) >= 4
   // At least seven of the chart's ten entries are blank.
   claim @clues.count(clue => clue is :charted(_, _)) <= 3
+  // Each move's row is a clue, so that it can turn red.
+  claim every move: Move { @clues.has(:two_each(move)) }
 
 fn is_anyone_named(clues: [Clue], move: Move) -> Bool {
   clues.any(clue => clue is :named(_, named) and named == move)
@@ -33,6 +35,7 @@ pub fn Puzzle.of(take ring: Ring, take clues: List<Clue>, take answer: Answer) -
   if not answer.fits(ring, clues) { return none }
   if Move.all.count(move => is_anyone_named(clues, move)) < 4 { return none }
   if clues.count(clue => clue is :charted(_, _)) > 3 { return none }
+  if not Move.all.all(move => clues.has(:two_each(move))) { return none }
   notes = deduce(ring, clues)
   if not notes.are_complete() { return none }
 

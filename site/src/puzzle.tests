@@ -20,3 +20,9 @@ test "a puzzle is refused if the ring is settled but the chart isn't" {
 test "a puzzle is refused if a clue is false" {
   expect Puzzle.of(small_ring, small_clues() + [:wins(1, 2)], small_answer()) is none
 }
+
+test "a puzzle is refused if a move's row is left out, though the other four imply it" {
+  clues = small_clues().filter(clue => clue != :two_each(:condor))
+  expect deduce(small_ring, clues).are_complete()
+  expect Puzzle.of(small_ring, clues, small_answer()) is none
+}

@@ -115,3 +115,16 @@ pub proof fn a_filling_clears(notes: Notes, ring: Ring, clue: Clue, filling: Fil
     :named(_, _) | :charted(_, _) => {}
   }
 }
+
+pub proof fn full_row_has_two(notes: Notes, ring: Ring, move: Move) {
+  require notes.moves.size == ring.size() and could_be_met(notes, ring, :two_each(move))
+  require every other: Move {
+    not (notes.may_beat(move, other) and notes.may_beat(other, move))
+  }
+
+  claim notes.victims[Int(move)].size() == 2
+
+  prove every victims in pairs {
+    if could_beat_just(notes, move, victims) { victims == notes.victims[Int(move)] }
+  }
+}

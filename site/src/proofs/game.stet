@@ -49,3 +49,30 @@ pub proof fn what_is_shown_has_one_answer(game: Game, other: Answer) {
 
   prove other.fits(puzzle.ring, puzzle.clues)
 }
+
+// Once every wrestler has a move and every entry an arrow, the player is never left with a wrong
+// sheet and nothing red, whether or not its chart is fair.
+pub proof fn a_full_sheet_is_solved_or_shows_red(game: Game) {
+  require every moves in game.notes.moves { moves.size() == 1 }
+  require every a: Move {
+    every b: Move { a == b or game.notes.winner_of(a, b) is not none }
+  }
+
+  claim game.is_solved() == game.broken_clues().is_empty()
+
+  spec notes = game.notes
+  if game.broken_clues().is_empty() {
+    prove every move: Move { notes.victims[Int(move)].size() == 2 } by {
+      prove game.puzzle.clues.has(:two_each(move))
+      full_row_has_two(notes, game.puzzle.ring, move)
+    }
+
+    prove notes.are_complete()
+    prove Chart.of(notes.victims) is not none
+    if Chart.of(notes.victims) is some(chart) {
+      spec answer = Answer { chart, moves: notes.moves.map(moves => moves.single() else :condor) }
+      prove notes.admit(answer)
+      prove answer.fits(game.puzzle.ring, game.puzzle.clues)
+    }
+  }
+}
