@@ -42,6 +42,10 @@ body {
 .panel p { margin: 0; font-size: 0.9rem; line-height: 1.4 }
 .panel hgroup p { color: var(--faint) }
 
+dialog { border: 1px solid var(--line); background: var(--panel); color: var(--cream) }
+dialog h2 { color: var(--gold); font: 700 1.4rem var(--font-heading) }
+dialog > p { color: var(--cream) }
+
 /* Each move has a color, and a deeper one for its ruffles. */
 .move-condor { --move: #b793ff; --deep: #7a4be0 }
 .move-puma { --move: #4fd889; --deep: #149a58 }

@@ -1,4 +1,5 @@
 import icons
+import widgets/dialog { ConfirmDialog }
 import widgets/tooltips { Tooltips }
 import ./arena { Arena }
 import ./chart_card { ChartCard }
@@ -37,6 +38,7 @@ view Page() {
       <RulesCard/>
     </main>
     if @shows_help { <HelpDialog on.close={@shows_help = false}/> }
+    <ConfirmDialog/>
     <Tooltips/>
   </div>
 }

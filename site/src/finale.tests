@@ -1,6 +1,7 @@
 import test_tabs { BrowserTab, css, wait }
 import ./playing {
   fill_chart, fill_ring, give, label_of, open_match, open_undercard, pick, solve_by_hints,
+  start_over,
 }
 
 with test_tabs
@@ -69,7 +70,7 @@ test "leaving or starting over in the middle of the wave ends it" {
   tab = open_undercard()
   solve_by_hints(tab)
   wait(2s)
-  tab.click(each("Warm-up", "Start over"))
+  if each(true, false) { tab.click("Warm-up") } else { start_over(tab) }
   first = hats(tab)
   wait(2s)
   expect hats(tab) == first and tab.count(css(".burst")) == 0 and tab.is_visible("Pick a wrestler")
@@ -78,7 +79,7 @@ test "leaving or starting over in the middle of the wave ends it" {
 test "a solved match earns one star, and is still solved when it's opened again" {
   tab = open_undercard()
   solve_by_hints(tab)
-  tab.click("Start over")
+  start_over(tab)
   tab.click("Undo")
   tab.reload()
   expect tab.texts(css(".levels small")) == ["★1"] and hats(tab) == final_hats
@@ -101,7 +102,8 @@ test "the page's hints solve a match at other levels too, and each match earns i
 test "a solved ring that Undo has brought back can't be wiped by Redo" {
   tab = open_undercard()
   solve_by_hints(tab)
-  for press in ["Start over", "Undo"] { tab.click(press) }
+  start_over(tab)
+  tab.click("Undo")
   tab.press("ctrl+shift+z")
   expect hats(tab) == final_hats and tab.is_disabled("Redo")
 }
@@ -110,7 +112,7 @@ test "if another tab starts over in the middle of the wave, the clues are back a
   (one, other) = (open_undercard(), open_undercard())
   solve_by_hints(one)
   wait(1s)
-  other.click("Start over")
+  start_over(other)
   wait(100ms)
   expect hats(one) == "2040044122031" and one.count(css(".bout.given")) == 7
 }

@@ -49,6 +49,12 @@ pub fn fill_chart(tab: BrowserTab) {
   }
 }
 
+// Presses Start over, and agrees if it asks.
+pub fn start_over(tab: BrowserTab) {
+  tab.click("Start over")
+  if tab.is_visible(css("dialog")) { tab.click("Yes, start over") }
+}
+
 // Presses the hint's key until the wave starts.
 pub fn solve_by_hints(tab: BrowserTab) {
   var presses = 0
@@ -74,7 +80,7 @@ pub fn press_anything(tab: BrowserTab, edit rng: Rng) {
     3 => tab.press("backspace")
     4 => tab.press("ctrl+z")
     5 => tab.press("ctrl+shift+z")
-    6 => tab.click("Start over")
+    6 => start_over(tab)
     else =>
       tab.click(if tab.is_disabled("Previous match") { "Next match" } else { "Previous match" })
   }

@@ -9,7 +9,5 @@
 .mark circle { fill: var(--cream) }
 .mark path { fill: none; stroke: var(--ink); stroke-width: 2.6; stroke-linecap: round; stroke-linejoin: round }
 
-.help { border: 1px solid var(--line); background: var(--panel); color: var(--cream) }
-.help h2 { outline: none; color: var(--gold); font: 700 1.4rem var(--font-heading) }
-.help > p { color: var(--cream) }
+.help h2 { outline: none }
 .help .legend { margin-block: 0.8rem }

@@ -2,6 +2,7 @@
 import router
 import storage
 import extra/undo { History }
+import widgets/dialog
 import ./chart { Pairing }
 import ./finale
 import ./game { Game }
@@ -83,9 +84,23 @@ fn write(change: fn(edit Game)) {
   }
 }
 
-pub fn start_over() {
+live is_blank = @game == Game(copy @game.puzzle)
+
+pub action start_over() {
+  skip if running
+
+  if @is_blank { return }
+  is_agreed = await dialog.confirm(
+    "Start this ring over?",
+    detail: "This erases all that you’ve written on the ring and its chart. Undo can bring it back, until you reload or leave the match.",
+    accept: "Yes, start over",
+    decline: "Keep my work",
+    is_destructive: true,
+  )
+
+  // Another tab may have started over in the meantime.
+  if not is_agreed or @is_blank { return }
   fresh = Game(copy @game.puzzle)
-  if fresh == @game { return }
   @history.record(replace(edit @game, fresh))
   save()
   finale.stop()
