@@ -1,7 +1,5 @@
-import json
-import test_tabs { BrowserTab, css, open_tab, wait }
-import ./levels { Billing, Level }
-import ./playing { give, label_of, open_match, open_undercard, pick, solve_by_hints }
+import test_tabs { css, open_tab, wait }
+import ./playing { give, label_of, open_undercard, open_with_stars, pick, solve_by_hints }
 
 with test_tabs
 
@@ -53,16 +51,6 @@ test "the largest ring fits the width of a phone, a tablet and a laptop" {
     box = tab.bounding_box(css(part))
     expect box.x >= 0.0 and box.x + box.width <= F64(width)
   }
-}
-
-// Opens the last title night, for a player who has so many stars at each level.
-fn open_with_stars(stars: Size) -> BrowserTab {
-  solved = Level.all.flat_map(level => List.filled_by(stars, i => Billing { level, number: i + 1 }))
-  tab = open_match("title_night-9999")
-  tab.store(:unsent, "progress", `{"solved":` + json.encode(solved) + "}")
-  tab.reload()
-  expect tab.count(css(".levels small")) == if stars == 0 { 0 } else { 4 }
-  tab
 }
 
 test "the last level is still on a phone's screen once stars have been earned" {

@@ -1,7 +1,10 @@
 // Plays on a phone that's held upright. A click scrolls to its target if it has to, so these tests
 // look at where things are before each press as well as after it.
-import test_tabs { BoundingBox, BrowserTab, css }
-import ./playing { label_of, open_match }
+import test_tabs { BoundingBox, BrowserTab, css, wait }
+import ./chart { pairings }
+import ./levels { Level }
+import ./moves { Move }
+import ./playing { label_of, open_match, open_with_stars }
 
 with test_tabs
 
@@ -88,4 +91,90 @@ test "an arrow is set and a move crossed out with all of the largest ring in vie
   expect phone.tab.is_visible("Volcano beats Puma")
   for target in [css("#wrestler-0"), "Cross out Condor"] { phone.reach(target) }
   expect label_of(phone.tab, 0) == "Rosa: Puma, Lightning, Twister or Volcano, 3 wins"
+}
+
+// The smallest, two common ones, and the widest that's laid out as a phone, both short and tall.
+const sizes = [(360, 640), (375, 667), (412, 915), (639, 640), (639, 1100)]
+
+const hint_button = ".ringside .primary"
+
+// The words begin in a box that's on the screen, and scrolling just that box reaches their end.
+fn Phone.expect_readable_words(self) {
+  words = css(".hint .lines, .standing")
+  box = @tab.bounding_box(words)
+  expect @has_on_screen(box) and @has_on_screen(@tab.bounding_box(css(hint_button)))
+  lines = @tab.bounding_boxes(css(".hint p, .standing"))
+  expect lines[0].y >= box.y
+  if lines.all(line => is_inside(line, box)) { return }
+
+  // There's room for three lines at once.
+  expect box.height >= 48.0
+  @tab.scroll_by(words, 0.0, 2000.0)
+  wait(1s)
+  last = @tab.bounding_box(css(".hint p:last-child"))
+  expect last.y + last.height <= box.y + box.height + 1.0 and @tab.bounding_box(words) == box
+}
+
+fn Phone.follow_hints(self, presses: Int) {
+  for _ in 0..presses {
+    if @tab.is_disabled(css(hint_button)) { return }
+    @press(css(hint_button))
+    @expect_readable_words()
+    @expect_readable_names()
+  }
+}
+
+test "at any level and size, each press of the hint's button shows its words and the whole ring" {
+  set_time_limit(120s)
+  phone = open_phone("{each(Level.all).name}-2", each(sizes))
+
+  // The first hint is then about a mistake, or else there's one fewer to give.
+  phone.tab.press_in(css(".wrestler:nth-child(1 of .wrestler:not(:has(.named)))"), "1")
+  phone.follow_hints(8)
+}
+
+test "hints can be read all the way through the largest ring on the smallest phone, with stars" {
+  set_time_limit(300s)
+  phone = Phone { tab: open_with_stars(99), width: 360, height: 640 }
+  phone.tab.resize(phone.width, phone.height)
+  phone.follow_hints(1000)
+  wait(10s)
+  expect phone.tab.is_visible("¡Bravo! You’ve solved it.")
+  phone.press("Watch again")
+}
+
+test "a hint brings the ring back if the player has scrolled down the page" {
+  phone = open_phone("title_night-3", (360, 640))
+  phone.tab.scroll_by(css("#arena"), 0.0, 2000.0)
+  wait(1s)
+  expect not phone.has_on_screen(phone.tab.bounding_box(css("#wrestler-0")))
+  phone.tab.click("Hint")
+  phone.expect_whole_ring()
+  phone.expect_readable_words()
+}
+
+test "at any size, every entry and move can be pressed with the whole ring in view" {
+  set_time_limit(120s)
+  phone = open_phone("title_night-3", each(sizes))
+  phone.reach(css("#wrestler-36"))
+  for move in Move.all {
+    for target in ["Cross out {move.title}", "{move.title}", "Erase"] { phone.reach(target) }
+  }
+
+  // This makes some rows red, and as long as they can be.
+  for pairing in pairings {
+    entry = css("#entry-{pairing.first.name}-{pairing.second.name}")
+    if not phone.tab.is_disabled(entry) { phone.reach(entry) }
+  }
+
+  expect phone.tab.is_visible("10 of 10") and phone.tab.count(css("li.broken")) == 4
+  card = phone.tab.bounding_box(css(".chart-card"))
+  expect phone.tab.bounding_boxes(css(".chart-card li *")).all(box => is_inside(box, card))
+  phone.expect_readable_words()
+
+  // A hint takes none of them out of reach.
+  phone.press("Hint")
+  for box in phone.tab.bounding_boxes(css(".entry")) {
+    expect phone.has_on_screen(box) and box.width >= 24.0
+  }
 }

@@ -6,8 +6,10 @@
 //  V0   .    4    P    T
 //     4    1    V2   C2
 //        0    3    1
+import json
 import random { Rng }
 import test_tabs { BrowserTab, css, open_tab }
+import ./levels { Billing, Level }
 
 // The sound is off, since a test that makes any has to run in Chromium, which is much slower.
 pub fn open_match(code: Str) -> BrowserTab {
@@ -17,6 +19,16 @@ pub fn open_match(code: Str) -> BrowserTab {
 }
 
 pub fn open_undercard() -> BrowserTab { open_match("undercard-1") }
+
+// Opens the last title night, for a player who has so many stars at each level.
+pub fn open_with_stars(stars: Size) -> BrowserTab {
+  solved = Level.all.flat_map(level => List.filled_by(stars, i => Billing { level, number: i + 1 }))
+  tab = open_match("title_night-9999")
+  tab.store(:unsent, "progress", `{"solved":` + json.encode(solved) + "}")
+  tab.reload()
+  expect tab.count(css(".levels small")) == if stars == 0 { 0 } else { 4 }
+  tab
+}
 
 pub fn pick(tab: BrowserTab, wrestler: Int) { tab.click(css("#wrestler-{wrestler}")) }
 
