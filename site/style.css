@@ -42,6 +42,12 @@ body {
 .panel p { margin: 0; font-size: 0.9rem; line-height: 1.4 }
 .panel hgroup p { color: var(--faint) }
 
+@media (width < 40rem) {
+  .panel { gap: 0.25rem; padding: 0.3rem 0.4rem; border-radius: 12px; box-shadow: none }
+  .panel h2 { font-size: 0.95rem; line-height: 1.2 }
+  .panel p { font-size: 0.82rem; line-height: 1.25 }
+}
+
 dialog { border: 1px solid var(--line); background: var(--panel); color: var(--cream) }
 dialog h2 { color: var(--gold); font: 700 1.4rem var(--font-heading) }
 dialog > p { color: var(--cream) }

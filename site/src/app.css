@@ -75,18 +75,34 @@ main {
   .stage { position: static; height: min(82vw, 56dvh) }
 }
 
+/* A phone has the ring, one card and the hint on its screen at once, and the legend below that. */
 @media (width < 40rem) {
-  header { gap: 0.4rem 0; padding: 0.5rem 0.6rem 0.2rem }
-  header::after { display: none }
-  h1 { flex: 1; font-size: 1.1rem }
-  .tagline { order: 2; font-size: 0.8rem }
-
-  main {
-    grid-template: "stage" "moves" "ringside" "chart" "rules" 1fr / minmax(0, 1fr);
-    gap: 0.5rem;
-    padding: 0 0.6rem 1rem;
+  .page {
+    --button-height: 2rem;
+    grid-template-rows: auto minmax(0, 1fr);
+    height: max(100svh, 40rem);
+    min-height: 0;
+    overflow-y: visible;
   }
 
-  /* The corner posts may run off the screen, to leave the wrestlers more room. */
-  .stage { position: static; height: 94vw; margin-inline: calc(-0.6rem - 4vw) }
+  header { gap: 0; padding: 0 0.4rem }
+  header::after, .tagline { display: none }
+  h1 { flex: 1; font-size: 0.85rem; line-height: 1; white-space: normal }
+
+  main {
+    position: relative;
+    grid-template: "stage" auto "card" auto "ringside" minmax(0, 1fr) / minmax(0, 1fr);
+    gap: 0.25rem;
+    padding: 0 0.4rem 0.25rem;
+  }
+
+  main.shows-chart > :global(:is(.move-card, .result-card)), main:not(.shows-chart) > :global(.chart-card) { display: none }
+
+  /* The corner posts and the apron may be cut off, to leave the wrestlers more room. */
+  .stage { position: static; height: clamp(20rem, 49svh, 94vw); margin: -0.75rem calc(-0.4rem - 4vw) }
+}
+
+@media (width < 40rem) and (height >= 50rem) {
+  .page { --button-height: 2.5rem }
+  .stage { height: min(46svh, 94vw); margin-block: 0 }
 }

@@ -30,7 +30,7 @@ view Page() {
         <Tool label="How to play" icon={icons.circle_help} on.click={@shows_help = true}/>
       </div>
     </header>
-    <main>
+    <main class.shows-chart={session.shows_chart}>
       <div class="stage"><Arena/></div>
       if session.is_solved { <ResultCard/> } else { <MoveCard/> }
       <Ringside/>

@@ -1,5 +1,5 @@
 import test_tabs { css, open_tab, wait }
-import ./playing { give, label_of, open_undercard, open_with_stars, pick, solve_by_hints }
+import ./playing { award_stars, give, label_of, open_match, open_undercard, pick, solve_by_hints }
 
 with test_tabs
 
@@ -48,13 +48,15 @@ test "the largest ring fits the width of a phone, a tablet and a laptop" {
   width = each(360, 820, 1000, 1360)
   tab.resize(width, 800)
   for part in ["#wrestler-15", "#wrestler-21", ".levels", ".move-card", ".chart-card"] {
+    if width == 360 and part == ".chart-card" { tab.click("Chart") }
     box = tab.bounding_box(css(part))
     expect box.x >= 0.0 and box.x + box.width <= F64(width)
   }
 }
 
 test "the last level is still on a phone's screen once stars have been earned" {
-  tab = open_with_stars(12)
+  tab = open_match("title_night-9999")
+  award_stars(tab, 12)
   tab.resize(360, 740)
   box = tab.bounding_box("Title night ★12")
   expect box.x + box.width <= 360.0
@@ -63,7 +65,8 @@ test "the last level is still on a phone's screen once stars have been earned" {
 // The page clips what doesn't fit, so nobody could scroll to it.
 test "every button is within the screen's width, however many stars there are" {
   set_time_limit(120s)
-  tab = open_with_stars(each(0, 1, 99, 9999))
+  tab = open_match("title_night-9999")
+  award_stars(tab, each(0, 1, 99, 9999))
   tab.press("h")
   for width in [320, 360, 390, 412, 639, 640, 820, 1119, 1120, 1280] {
     for height in [360, 1200] {

@@ -26,7 +26,7 @@ pub view Arena() {
     aria-label="The ring"
   >
     <Venue is_cheering={session.is_solved}/>
-    <g transform="scale({scale.to_fixed(3)})" key={session.billing}>
+    <g transform="scale({scale.to_fixed(3)})" style.--scale={scale} key={session.billing}>
       for wrestler in @ring.wrestlers() { <Contender wrestler={wrestler}/> }
       for bout in @ring.bouts() key (bout.first, bout.second) { <BoutMark bout={bout}/> }
       for wrestler in @ring.wrestlers() {

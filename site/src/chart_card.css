@@ -21,6 +21,7 @@
 
 ul { display: grid; gap: 2px; margin: 0; padding: 0; list-style: none }
 li { display: flex; align-items: center; gap: 0.35rem; margin: 0; padding: 3px 5px; border-radius: 8px; font-size: 0.9rem }
+.words { display: contents }
 b { color: var(--move) }
 .verb { flex: 1; color: var(--faint); line-height: 1 }
 li.marked { box-shadow: inset 0 0 0 2px var(--marked) }
@@ -33,4 +34,23 @@ li.broken .pip { width: 1.25rem }
 
 @media (width < 70rem) {
   .star { max-width: 17rem; justify-self: center }
+}
+
+/* On a phone the rows stand beside the star, and how to press it is only told where there's room. */
+@media (width < 40rem) {
+  .chart-card { grid-area: card; grid-template: "star title" auto "star rows" 1fr / minmax(0, 1fr) minmax(0, 1fr); gap: 0 0.25rem }
+  hgroup { display: contents }
+  h2 { grid-area: title; padding-left: 3px }
+  hgroup p { display: none; grid-column: 1 / -1; order: 1 }
+  .star { grid-area: star; height: max(9.75rem, 22svh) }
+  ul { grid-area: rows; gap: 1px; grid-auto-rows: 1fr }
+  li, li.broken { gap: 2px; padding: 0 3px; font-size: 0.78rem; line-height: 1 }
+  .words { display: flex; flex: 1; flex-wrap: wrap; align-items: baseline; column-gap: 0.2rem; min-width: 0 }
+  .verb, li.broken .verb { font-size: 0.66rem; white-space: nowrap }
+  .pip { width: 1.15rem; height: 1.15rem }
+  li.broken .pip { width: 1rem }
+}
+
+@media (width < 40rem) and (height >= 50rem) {
+  hgroup p { display: block }
 }

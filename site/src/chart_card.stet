@@ -102,15 +102,17 @@ view VictimsRow(move: Move) {
     class.marked={coach.clues.has(:two_each(move))}
   >
     <Badge move={move} class="pip"/>
-    <b>{move.title}</b>
-    <span class="verb">
-      if not is_broken {
-        " beats "
-      } else if victims.size > 2 {
-        " wins too many "
-      } else {
-        " loses too many "
-      }
+    <span class="words">
+      <b>{move.title}</b>
+      <span class="verb">
+        if not is_broken {
+          " beats "
+        } else if victims.size > 2 {
+          " wins too many "
+        } else {
+          " loses too many "
+        }
+      </span>
     </span>
     for victim in victims {
       <Badge move={victim} class="pip"/>

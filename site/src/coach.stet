@@ -5,6 +5,9 @@ import ./hints { next_hint }
 import ./ring { Wrestler }
 import ./session
 
+// Here the ring and the hint fit the screen together, by the styles in app.css.
+const upright_phone = "(width < 40rem) and (height >= 40rem)"
+
 // A hint is about the game as it stood when it was asked for, so any change puts it away.
 var asked_about: Game? = none
 pub var is_explained = false
@@ -29,6 +32,10 @@ pub fn go_on() {
       put_away()
     }
   }
+
+  // What's marked in pink has to be in view.
+  if @subject is some(:entry(_)) { session.show_chart(true) }
+  if Window.matches_media(upright_phone) { Window.scroll_into_view("arena") }
 }
 
 pub fn put_away() { @asked_about = none }

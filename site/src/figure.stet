@@ -61,7 +61,11 @@ view Hat(number: Int?, state: HatState) {
 // Each move that she may still use has its own spot on the skirt, in the order of the buttons.
 view PencilMarks(moves: MoveSet) {
   for move in moves.list() {
-    <g class="pencil" transform="translate({polar(29.0, 0.48 - 0.115 * F64(Int(move))).text()})">
+    <g
+      class="pencil"
+      style.--spot={Int(move)}
+      transform="translate({polar(29.0, 0.48 - 0.115 * F64(Int(move))).text()})"
+    >
       <Medal move={move} radius={9.8}/>
     </g>
   }

@@ -36,6 +36,7 @@
 }
 
 @media (width < 40rem) {
-  .levels { flex: 1 0 100% }
-  .levels button { padding-inline: 0.3rem; font-size: 0.8rem }
+  .levels { flex: 1 0 100%; padding: 1px }
+  .levels button { height: 1.8rem; padding: 0 0.3rem; font-size: 0.8rem; line-height: 1.1 }
+  .number { order: 0; font-size: 0.875rem }
 }

@@ -35,3 +35,18 @@
   .victims:has(.victim:nth-child(3))::before { content: none }
   .victim { width: 0.9rem; height: 0.9rem }
 }
+
+@media (width < 40rem) {
+  .move-card { grid-area: card }
+  hgroup { display: block; min-height: 2.4rem; font-size: 0.82rem; line-height: 1.25 }
+  h2, .record { display: inline }
+  .move-card h2 { margin-right: 0.5rem }
+  .column .choose { gap: 0; padding: 4px 0 2px }
+  .medal { width: 2rem; height: 2rem }
+}
+
+@media (width < 40rem) and (height >= 50rem) {
+  .column .choose { gap: 3px; padding: 7px 0 5px }
+  .medal { width: 2.4rem; height: 2.4rem }
+  .column .cross { height: 2.5rem }
+}

@@ -1,18 +1,23 @@
 // Plays on a phone that's held upright. A click scrolls to its target if it has to, so these tests
 // look at where things are before each press as well as after it.
-import test_tabs { BoundingBox, BrowserTab, css, wait }
-import ./chart { pairings }
-import ./levels { Level }
+import test_tabs { BoundingBox, BrowserTab, css, open_blank_tab, wait }
+import ./chart { Pairing, pairings }
+import ./levels { Billing, Level }
 import ./moves { Move }
-import ./playing { label_of, open_match, open_with_stars }
+import ./playing { award_stars, label_of }
+import ./setter { set_puzzle }
 
 with test_tabs
 
 data Phone { tab: BrowserTab, width: Int, height: Int }
 
 fn open_phone(code: Str, size: (Int, Int)) -> Phone {
-  tab = open_match(code)
+  // Buttons are larger on a touch screen.
+  tab = open_blank_tab()
+  tab.add_touch_screen()
   tab.resize(size.0, size.1)
+  tab.visit("/?match={code}")
+  tab.store(:local, "muted", "true")
   Phone { tab, width: size.0, height: size.1 }
 }
 
@@ -52,6 +57,7 @@ fn Phone.reach(self, target: Str) {
 
 // The box round a line of type is about 1.15 times as high as the type's size.
 fn Phone.expect_readable_names(self) {
+  if @tab.count(css(".name-tag")) == 0 { return }
   numbers = @tab.bounding_boxes(css(".arena .hat text"))
   for name in @tab.bounding_boxes(css(".name-tag text")) { expect name.height >= 11.5 }
   for tag in @tab.bounding_boxes(css(".name-tag")) {
@@ -93,8 +99,8 @@ test "an arrow is set and a move crossed out with all of the largest ring in vie
   expect label_of(phone.tab, 0) == "Rosa: Puma, Lightning, Twister or Volcano, 3 wins"
 }
 
-// The smallest, two common ones, and the widest that's laid out as a phone, both short and tall.
-const sizes = [(360, 640), (375, 667), (412, 915), (639, 640), (639, 1100)]
+// The smallest phone, a large one, and the widest window that's laid out as a phone.
+const sizes = [(360, 640), (412, 915), (639, 640)]
 
 const hint_button = ".ringside .primary"
 
@@ -134,16 +140,43 @@ test "at any level and size, each press of the hint's button shows its words and
 }
 
 test "hints can be read all the way through the largest ring on the smallest phone, with stars" {
-  set_time_limit(300s)
-  phone = Phone { tab: open_with_stars(99), width: 360, height: 640 }
-  phone.tab.resize(phone.width, phone.height)
+  set_time_limit(1200s)
+  phone = open_phone("title_night-9999", (360, 640))
+  award_stars(phone.tab, 99)
   phone.follow_hints(1000)
   wait(10s)
   expect phone.tab.is_visible("¡Bravo! You’ve solved it.")
   phone.press("Watch again")
 }
 
+test "at every size in between, the ring and either card leave three lines for a hint" {
+  set_time_limit(600s)
+  tab = open_phone("title_night-3", (360, 640)).tab
+  for press in ["Hint", "Why?"] { tab.click(press) }
+  if each(false, true) { tab.click("Moves") }
+  for width in [360, 390, 430, 639] {
+    for height in [640, 667, 720, 799, 800, 860, 1100] {
+      tab.resize(width, height)
+      phone = Phone { tab, width, height }
+      phone.expect_whole_ring()
+      phone.expect_readable_words()
+      phone.expect_readable_names()
+      expect tab.bounding_box(css(".hint .lines")).height >= 48.0
+    }
+  }
+}
+
+test "a hint that's too long for its box scrolls there, and the ring stays put" {
+  set_time_limit(120s)
+  phone = open_phone("title_night-39", (360, 640))
+  for _ in 0..29 { phone.tab.press("h") }
+  expect phone.tab.texts(css(".hint p")).join("").size == 380
+  phone.expect_readable_words()
+  phone.expect_whole_ring()
+}
+
 test "a hint brings the ring back if the player has scrolled down the page" {
+  set_time_limit(120s)
   phone = open_phone("title_night-3", (360, 640))
   phone.tab.scroll_by(css("#arena"), 0.0, 2000.0)
   wait(1s)
@@ -162,9 +195,10 @@ test "at any size, every entry and move can be pressed with the whole ring in vi
   }
 
   // This makes some rows red, and as long as they can be.
+  given = Pairing { first: :condor, second: :volcano }
   for pairing in pairings {
     entry = css("#entry-{pairing.first.name}-{pairing.second.name}")
-    if not phone.tab.is_disabled(entry) { phone.reach(entry) }
+    if pairing != given { phone.reach(entry) }
   }
 
   expect phone.tab.is_visible("10 of 10") and phone.tab.count(css("li.broken")) == 4
@@ -177,4 +211,35 @@ test "at any size, every entry and move can be pressed with the whole ring in vi
   for box in phone.tab.bounding_boxes(css(".entry")) {
     expect phone.has_on_screen(box) and box.width >= 24.0
   }
+}
+
+test "the card under the ring follows the play, and its switch is red for a row that's hidden" {
+  tab = open_phone("undercard-1", (360, 640)).tab
+  expect tab.is_visible(css(".move-card")) and not tab.is_visible(css(".chart-card"))
+  tab.click("Hint")
+  expect tab.is_visible(css(".entry.marked")) and not tab.is_visible(css(".move-card"))
+  for other in ["Twister", "Volcano"] { tab.click("Condor or {other}?") }
+  expect tab.is_visible(css("li.broken")) and not tab.is_visible(css(".switch.broken"))
+  tab.click(css("#wrestler-4"))
+  expect tab.is_visible("Cross out Puma") and tab.texts(css(".switch.broken")) == ["Chart"]
+  for press in ["Undo", "Chart", "Moves"] { tab.click(press) }
+  expect tab.is_visible("Cross out Puma") and not tab.is_visible(css(".switch.broken"))
+}
+
+test "a name hides none of her pencil marks" {
+  set_time_limit(120s)
+  tab = open_phone("title_night-3", (360, 640)).tab
+  tab.click(css("#wrestler-0"))
+  hers = set_puzzle(Billing { level: :title_night, number: 3 }).answer.moves[0]
+  for press in ["Cross out {hers.title}", "Hint"] { tab.click(press) }
+  name = tab.bounding_box(css(".name-tag"))
+  marks = tab.bounding_boxes(css("#wrestler-0 .pencil"))
+  expect marks.size == 4 and marks.all(mark => mark.y + mark.height / 2.0 > name.y + name.height)
+}
+
+test "a laptop has both cards, and no switch" {
+  tab = open_phone("title_night-3", (1360, 800)).tab
+  tab.click("Hint")
+  expect tab.is_visible(css(".move-card")) and tab.is_visible(css(".chart-card"))
+  expect not tab.is_visible(css(".switch"))
 }

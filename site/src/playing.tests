@@ -20,14 +20,12 @@ pub fn open_match(code: Str) -> BrowserTab {
 
 pub fn open_undercard() -> BrowserTab { open_match("undercard-1") }
 
-// Opens the last title night, for a player who has so many stars at each level.
-pub fn open_with_stars(stars: Size) -> BrowserTab {
+// Reloads the page for a player who has so many stars at each level.
+pub fn award_stars(tab: BrowserTab, stars: Size) {
   solved = Level.all.flat_map(level => List.filled_by(stars, i => Billing { level, number: i + 1 }))
-  tab = open_match("title_night-9999")
   tab.store(:unsent, "progress", `{"solved":` + json.encode(solved) + "}")
   tab.reload()
   expect tab.count(css(".levels small")) == if stars == 0 { 0 } else { 4 }
-  tab
 }
 
 pub fn pick(tab: BrowserTab, wrestler: Int) { tab.click(css("#wrestler-{wrestler}")) }

@@ -11,6 +11,7 @@ pub view Ringside() {
   <section class="panel ringside" aria-label="Ringside">
     <div class="bar">
       <Tools/>
+      <CardSwitch/>
       <button class="primary" disabled={session.is_solved} on.click={coach.go_on()}>
         <Icon name={icons.lightbulb}/>
         match coach.hint {
@@ -20,7 +21,7 @@ pub view Ringside() {
         }
       </button>
     </div>
-    <div role="status">
+    <div class="words" role="status">
       if coach.hint is some(hint) {
         <HintNote hint={hint}/>
       } else {
@@ -28,6 +29,20 @@ pub view Ringside() {
       }
     </div>
   </section>
+}
+
+// Only a phone shows this. It's red while it stands in for a red row that's out of sight.
+view CardSwitch() {
+  hides_red_row = not session.shows_chart and session.broken_clues.any(clue => clue is :two_each(_))
+
+  <button
+    class="switch"
+    class.broken={hides_red_row}
+    aria-description={if hides_red_row { some("A row of the chart can’t be met.") } else { none }}
+    on.click={session.show_chart(not session.shows_chart)}
+  >
+    if not session.shows_chart { "Chart" } else if session.is_solved { "Result" } else { "Moves" }
+  </button>
 }
 
 view HintNote(hint: Hint) {

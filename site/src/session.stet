@@ -25,6 +25,10 @@ pub live progress = @saved.value
 pub var billing = addressed_billing() else @progress.latest()
 pub var game = @progress.game_of(@billing)
 pub var selected: Wrestler? = none
+
+// A phone has room under the ring for the chart or the moves, but not for both.
+pub var shows_chart = false
+
 var history = History<Game>.new()
 
 pub live broken_clues = @game.broken_clues()
@@ -48,6 +52,7 @@ task follow_address {
   wanted = addressed_billing() else return router.replace("?match={@billing.code()}")
   if wanted != @billing {
     (@billing, @game, @selected) = (wanted, @progress.game_of(wanted), none)
+    @shows_chart = false
     @history.clear()
     finale.stop()
   }
@@ -69,7 +74,9 @@ fn hear_other_tab() {
   finale.stop()
 }
 
-pub fn select(wrestler: Wrestler) { @selected = wrestler }
+pub fn select(wrestler: Wrestler) { (@selected, @shows_chart) = (some(wrestler), false) }
+
+pub fn show_chart(is_shown: Bool) { @shows_chart = is_shown }
 
 // Makes one step that Undo can take back. A ring that's solved stays as it is.
 fn write(change: fn(edit Game)) {
@@ -79,7 +86,7 @@ fn write(change: fn(edit Game)) {
   @history.record(replace(edit @game, changed))
   save()
   if @is_solved {
-    @selected = none
+    (@selected, @shows_chart) = (none, false)
     finale.play()
   }
 }
