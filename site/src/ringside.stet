@@ -21,7 +21,7 @@ pub view Ringside() {
         }
       </button>
     </div>
-    <div class="words" role="status">
+    <div role="status">
       if coach.hint is some(hint) {
         <HintNote hint={hint}/>
       } else {
