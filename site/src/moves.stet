@@ -43,6 +43,12 @@ pub fn MoveSet.minus(self, move: Move) -> MoveSet {
   MoveSet { bits: @bits & ~bit(move) }
 }
 
+pub fn MoveSet.shared_with(self, other: MoveSet) -> MoveSet {
+  claim every move: Move { result.has(move) == (@has(move) and other.has(move)) }
+
+  MoveSet { bits: @bits & other.bits }
+}
+
 pub fn MoveSet.overlaps(self, other: MoveSet) -> Bool {
   claim result == any move: Move { @has(move) and other.has(move) }
 

@@ -49,6 +49,24 @@ pub spec fn Notes.are_within(self, other: Notes) -> Bool {
     and every move: Move { @victims[Int(move)].is_within(other.victims[Int(move)]) }
 }
 
+// Rules out all that either of the two does.
+pub fn Notes.joined_with(self, other: Notes) -> Notes {
+  require @moves.size == other.moves.size
+  claim result.moves.size == @moves.size
+  claim every wrestler, moves in result.moves {
+    moves == @moves[wrestler].shared_with(other.moves[wrestler])
+  }
+
+  claim every move: Move {
+    result.victims[Int(move)] == @victims[Int(move)].shared_with(other.victims[Int(move)])
+  }
+
+  moves = List.filled_by(@moves.size, wrestler => @moves[wrestler].shared_with(other.moves[wrestler]))
+  var victims = @victims
+  for i in 0..5 { victims[i] = @victims[i].shared_with(other.victims[i]) }
+  Notes { moves, victims }
+}
+
 pub fn Notes.may_beat(self, winner: Move, loser: Move) -> Bool { @victims[Int(winner)].has(loser) }
 
 pub fn Notes.surely_beats(self, winner: Move, loser: Move) -> Bool {
