@@ -127,7 +127,7 @@ fn easiest_step(game: Game, subjects: [Subject]) -> Step? {
   useful.min_by(step => (step.survivors(game).size, step.effort(game)))
 }
 
-fn subjects_in(ring: Ring) -> List<Subject> {
+pub fn subjects_in(ring: Ring) -> List<Subject> {
   claim are_all_subjects(ring, result)
 
   pairings.map(pairing => Subject.entry(pairing))

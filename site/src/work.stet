@@ -1,8 +1,11 @@
 // A player's work on one match, which may have a trial open.
 import ./game { Game }
+import ./hints { Subject, subjects_in }
+import ./notes { Guess }
 
-// `firm` is the game as it stood when the trial began.
-data Trial { firm: Game }
+// `firm` is the game as it stood when the trial began. `changed` has the wrestlers and entries that
+// now differ from it, beginning with the one that has differed longest without a break.
+data Trial { firm: Game, changed: List<Subject> }
 
 // `game` has all that's written, the trial included.
 pub type Work { pub readonly game: Game, trial: Trial? }
@@ -12,6 +15,17 @@ pub type Work { pub readonly game: Game, trial: Trial? }
       and @game.notes.are_within(trial.firm.notes)
       and not @game.is_solved()
   }
+  claim if @trial is some(trial) {
+    every subject: Subject {
+      trial.changed.has(subject) == differs(@game, trial.firm, subject)
+    }
+  }
+
+// Whether one of the puzzle's wrestlers or entries says something else in the two games.
+spec fn differs(game: Game, firm: Game, subject: Subject) -> Bool {
+  subjects_in(game.puzzle.ring).has(subject)
+    and any guess in subject.guesses() { game.notes.allow(guess) != firm.notes.allow(guess) }
+}
 
 pub fn Work.new(take game: Game) -> Work {
   claim result.game == old game and not result.is_in_trial()
@@ -26,13 +40,27 @@ pub fn Work.firm(self) -> read Game {
   if @trial is some(trial) { trial.firm } else { @game }
 }
 
+pub fn Work.is_trying(self, subject: Subject) -> Bool {
+  claim result == differs(@game, @firm(), subject)
+
+  @trial is some(trial) and trial.changed.has(subject)
+}
+
+// The supposition is whatever this wrestler or entry now says.
+pub fn Work.supposed(self) -> Subject? {
+  claim (result is none) == (@game == @firm())
+  claim if result is some(subject) { @is_trying(subject) }
+
+  (try @trial).changed.first()
+}
+
 pub fn Work.start_trial(edit self) {
   claim @game == old @game and @firm() == (old self).firm()
   claim @is_in_trial() == not @game.is_solved()
   claim if (old self).is_in_trial() { self == old self }
 
   if @is_in_trial() or @game.is_solved() { return }
-  @trial = Trial { firm: @game }
+  @trial = Trial { firm: @game, changed: [] }
 }
 
 // Takes up the game as the player has changed it. In a trial, whatever the firm sheet rules out
@@ -50,6 +78,9 @@ pub fn Work.write(edit self, written: Game) {
   // Whatever only adds to the firm sheet is written as it's asked for.
   claim if written.notes.are_within((old self).firm().notes) { @game == written }
 
+  // The supposition stays with a wrestler or an entry for as long as that differs.
+  claim if (old self).supposed() is some(subject) and @is_trying(subject) { @supposed() == subject }
+
   trial = @trial else {
     self = Work(written)
     return
@@ -57,7 +88,18 @@ pub fn Work.write(edit self, written: Game) {
 
   var game = copy @game
   game.resume(written.notes.joined_with(trial.firm.notes))
-  self = if game.is_solved() { Work(game) } else { Work { game, trial } }
+  self = if game.is_solved() { Work(game) } else { Work { game, trial: trial.updated_for(game) } }
+}
+
+// Those that still differ keep their order, and any that are new go last.
+fn Trial.updated_for(self, game: Game) -> Trial {
+  differing = subjects_in(game.puzzle.ring).filter(subject => {
+    subject.guesses().any(guess => game.notes.allow(guess) != @firm.notes.allow(guess))
+  })
+
+  changed = @changed.filter(subject => differing.has(subject))
+    + differing.filter(subject => not @changed.has(subject))
+  Trial { firm: @firm, changed }
 }
 
 pub fn Work.keep_trial(edit self) {
@@ -70,4 +112,30 @@ pub fn Work.drop_trial(edit self) {
   claim self == Work((old self).firm())
 
   self = Work(@firm())
+}
+
+// Drops the trial, and rules out what was supposed. This doesn't look at the answer.
+pub fn Work.rule_out_supposition(edit self) {
+  spec tried = old @game
+  spec firm = (old self).firm()
+  claim @game.puzzle == firm.puzzle
+  claim if (old self).supposed() is some(subject) {
+    not @is_in_trial() and every guess: Guess {
+      if guess.suits(firm.puzzle.ring) {
+        @game.notes.allow(guess)
+          == (firm.notes.allow(guess)
+            and not (subject.guesses().has(guess) and tried.notes.allow(guess)))
+      }
+    }
+  } else {
+    self == old self
+  }
+
+  subject = @supposed() else return
+  var game = copy @firm()
+  for guess in subject.guesses() {
+    if @game.notes.allow(guess) { game.rule_out(guess) }
+  }
+
+  self = Work(game)
 }
