@@ -1,4 +1,5 @@
 // The chart of which move beats which.
+import json { Json }
 import ./moves { Move, MoveSet, no_moves, only }
 
 // How a bout ends, as one of its two wrestlers sees it.
@@ -6,6 +7,7 @@ pub type Outcome = win | loss | draw
 
 // The chart has an entry for each two different moves.
 pub data Pairing { first: Move, second: Move }
+Pairing is Json
 
 pub const pairings: List<Pairing> = Move.all.flat_map(first => {
   Move.all.filter(second => Int(first) < Int(second)).map(second => Pairing { first, second })

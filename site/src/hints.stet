@@ -1,4 +1,5 @@
 // Finds the easiest next step from the player's own notes.
+import json { Json }
 import ./chart { Pairing, pairings }
 import ./clues { Answer, Clue }
 import ./deduce { are_stuck, move_guesses, refutes }
@@ -11,6 +12,7 @@ part proofs/hints
 
 // A blank for the player to fill in.
 pub type Subject = wrestler(Wrestler) | entry(Pairing)
+Subject is Json
 
 pub fn Subject.guesses(self) -> List<Guess> {
   match self {

@@ -9,6 +9,8 @@ pub table Move | title: Str {
   volcano      | "Volcano"
 }
 
+Move is Json
+
 // One bit for each move, since the setter tries a great many of these.
 pub data MoveSet { bits: u8 } where bits < 32
 MoveSet is Json

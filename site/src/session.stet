@@ -12,6 +12,7 @@ import ./moves { Move }
 import ./panpipes
 import ./progress { Progress }
 import ./ring { Wrestler }
+import ./work { Work }
 
 // Only `:unsent` outlasts a crash. The first version saved in `:local`, so a player who has nothing
 // newer starts from what's there.
@@ -23,14 +24,15 @@ live saved =
 pub live progress = @saved.value
 
 pub var billing = addressed_billing() else @progress.latest()
-pub var game = @progress.game_of(@billing)
+pub var work = @progress.work_on(@billing)
 pub var selected: Wrestler? = none
 
 // A phone has room under the ring for the chart or the moves, but not for both.
 pub var shows_chart = false
 
-var history = History<Game>.new()
+var history = History<Work>.new()
 
+pub live game = @work.game
 pub live broken_clues = @game.broken_clues()
 pub live is_solved = @game.is_solved()
 pub live can_undo = @history.can_undo() and not @is_solved
@@ -51,7 +53,7 @@ task follow_address {
 
   wanted = addressed_billing() else return router.replace("?match={@billing.code()}")
   if wanted != @billing {
-    (@billing, @game, @selected) = (wanted, @progress.game_of(wanted), none)
+    (@billing, @work, @selected) = (wanted, @progress.work_on(wanted), none)
     @shows_chart = false
     @history.clear()
     finale.stop()
@@ -61,15 +63,16 @@ task follow_address {
 }
 
 fn save() {
-  (played, latest) = (copy @billing, copy @game)
+  (played, latest) = (copy @billing, copy @work)
   @saved.change(it => it.keep(played, latest))
 }
 
 // If another tab has written on this match, then Undo here mustn't wipe out its work.
 fn hear_other_tab() {
   notes = @progress.notes_of(@billing) else return
-  if notes == @game.notes { return }
-  @game.resume(notes)
+  trial = @progress.trial_of(@billing)
+  if notes == @work.firm().notes and trial == @work.saved_trial() { return }
+  @work.resume(notes, trial)
   @history.clear()
   finale.stop()
 }
@@ -79,16 +82,22 @@ pub fn select(wrestler: Wrestler) { (@selected, @shows_chart) = (some(wrestler),
 pub fn show_chart(is_shown: Bool) { @shows_chart = is_shown }
 
 // Makes one step that Undo can take back. A ring that's solved stays as it is.
-fn write(change: fn(edit Game)) {
-  var changed = copy @game
+fn take_step(change: fn(edit Work)) {
+  var changed = copy @work
   change(edit changed)
-  if @is_solved or changed == @game { return }
-  @history.record(replace(edit @game, changed))
+  if @is_solved or changed == @work { return }
+  @history.record(replace(edit @work, changed))
   save()
   if @is_solved {
     (@selected, @shows_chart) = (none, false)
     finale.play()
   }
+}
+
+fn write(change: fn(edit Game)) {
+  var written = copy @game
+  change(edit written)
+  take_step(it => it.write(written))
 }
 
 live is_blank = @game == Game(copy @game.puzzle)
@@ -107,8 +116,8 @@ pub action start_over() {
 
   // Another tab may have started over in the meantime.
   if not is_agreed or @is_blank { return }
-  fresh = Game(copy @game.puzzle)
-  @history.record(replace(edit @game, fresh))
+  fresh = Work(Game(copy @game.puzzle))
+  @history.record(replace(edit @work, fresh))
   save()
   finale.stop()
 }
@@ -135,14 +144,14 @@ pub fn follow_hint(hint: Hint) { write(it => follow(edit it, hint)) }
 
 pub fn undo_step() {
   if @can_undo {
-    @history.undo(edit @game)
+    @history.undo(edit @work)
     save()
   }
 }
 
 pub fn redo_step() {
   if @can_redo {
-    @history.redo(edit @game)
+    @history.redo(edit @work)
     save()
   }
 }

@@ -76,13 +76,13 @@ test "with nothing written, Start over asks nothing, and leaves Redo alone" {
   expect not tab.is_visible(question) and tab.is_enabled("Redo")
 }
 
-type Work = move | cross | arrow | solved
+type KindOfWork = move | cross | arrow | solved
 
 test "Start over asks about any kind of work, and declining changes nothing" {
   set_time_limit(120s)
   tab = open_match("warm_up-1")
   pick(tab, 0)
-  match each(Work.all) {
+  match each(KindOfWork.all) {
     :move => tab.click("Puma")
     :cross => tab.click("Cross out Puma")
     :arrow => tab.press_in(css("#entry-condor-puma"), "enter")

@@ -1,7 +1,8 @@
 // A player's work on one match, which may have a trial open.
+import json { Json }
 import ./game { Game }
 import ./hints { Subject, subjects_in }
-import ./notes { Guess }
+import ./notes { Guess, Notes }
 
 // `firm` is the game as it stood when the trial began. `changed` has the wrestlers and entries that
 // now differ from it, beginning with the one that has differed longest without a break.
@@ -88,18 +89,22 @@ pub fn Work.write(edit self, written: Game) {
 
   var game = copy @game
   game.resume(written.notes.joined_with(trial.firm.notes))
-  self = if game.is_solved() { Work(game) } else { Work { game, trial: trial.updated_for(game) } }
+  self = trial.reaching(game)
 }
 
-// Those that still differ keep their order, and any that are new go last.
-fn Trial.updated_for(self, game: Game) -> Trial {
+// The work, once the trial has come to this game.
+fn Trial.reaching(self, game: Game) -> Work {
+  proved require game.puzzle == @firm.puzzle and game.notes.are_within(@firm.notes)
+
+  if game.is_solved() { return Work(game) }
   differing = subjects_in(game.puzzle.ring).filter(subject => {
     subject.guesses().any(guess => game.notes.allow(guess) != @firm.notes.allow(guess))
   })
 
+  // Those that still differ keep their order, and any that are new go last.
   changed = @changed.filter(subject => differing.has(subject))
     + differing.filter(subject => not @changed.has(subject))
-  Trial { firm: @firm, changed }
+  Work { game, trial: Trial { firm: @firm, changed } }
 }
 
 pub fn Work.keep_trial(edit self) {
@@ -138,4 +143,38 @@ pub fn Work.rule_out_supposition(edit self) {
   }
 
   self = Work(game)
+}
+
+// What's saved of a trial, beside its firm sheet. `notes` has all that's written.
+pub data SavedTrial { notes: Notes, changed: List<Subject> }
+SavedTrial is Json
+
+pub fn Work.saved_trial(self) -> SavedTrial? {
+  trial = try @trial
+  SavedTrial { notes: @game.notes, changed: trial.changed }
+}
+
+// Takes up work that was saved, apart from what couldn't have been written on this puzzle.
+pub fn Work.resume(edit self, firm_notes: Notes, saved: SavedTrial?) {
+  claim @game.puzzle == old @game.puzzle
+  claim if saved is none { not @is_in_trial() }
+
+  // Whatever a player could have done on this puzzle comes back.
+  claim every played: Work {
+    if played.game.puzzle == @game.puzzle
+        and played.firm().notes == firm_notes
+        and played.saved_trial() == saved {
+      self == played
+    }
+  }
+
+  var firm = copy @firm()
+  firm.resume(firm_notes)
+  self = Work(copy firm)
+  trial = saved else return
+  var game = copy firm
+  game.resume(trial.notes)
+  if game.notes.joined_with(firm.notes) == game.notes {
+    self = Trial { firm, changed: trial.changed }.reaching(game)
+  }
 }

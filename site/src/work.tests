@@ -1,3 +1,4 @@
+import json
 import random
 import ./chart { Pairing, pairings }
 import ./moves { Move, all_moves, only }
@@ -85,6 +86,40 @@ test "ruling out the last wrong guess can solve the ring" {
   work.change(it => it.choose(6, :volcano))
   work.rule_out_supposition()
   expect work.game.is_solved()
+}
+
+fn reloaded(work: Work) -> Work {
+  text = json.encode((work.firm().notes, work.saved_trial()))
+  (firm_notes, saved) = json.decode<(Notes, SavedTrial?)>(text)
+  var fresh = Work(Game(small_puzzle()))
+  fresh.resume(firm_notes, saved)
+  fresh
+}
+
+test "whatever is saved as a trial, the firm sheet is still there to go back to" (
+  saved: SavedTrial,
+) {
+  var work = Work(Game(small_puzzle()))
+  work.resume(begun().game.notes, saved)
+  expect work.firm() == begun().game
+}
+
+test "a saved trial that contradicts its firm sheet is left out" {
+  var work = Work(Game(small_puzzle()))
+  work.resume(begun().game.notes, SavedTrial { notes: Game(small_puzzle()).notes, changed: [] })
+  expect work == Work(begun().game)
+}
+
+test "a saved trial's order is mended where it doesn't match the marks" {
+  var game = begun().game, work = Work(Game(small_puzzle()))
+  game.choose(6, :puma)
+  changed: List<Subject> = [
+    :wrestler(99),
+    :wrestler(3),
+    :entry(Pairing { first: :puma, second: :puma }),
+  ]
+  work.resume(begun().game.notes, SavedTrial { notes: game.notes, changed })
+  expect work.saved_trial() == SavedTrial { notes: game.notes, changed: [:wrestler(6)] }
 }
 
 // A plain model, from the ticket's words. A sheet has a cell for each of the sample's seven
@@ -180,6 +215,7 @@ test "any presses agree with a plain model of a trial" {
 
     expect cells_of(work.game) == model.sheet and work.is_in_trial() == (model.firm is not none)
     expect cells_of(work.firm()) == (model.firm else model.sheet)
+    expect reloaded(work) == work
     expect work.supposed() == model.oldest().map(subject_at)
     for cell in 0..17 {
       expect work.is_trying(subject_at(cell)) == model.since.has(cell)
