@@ -15,6 +15,7 @@
   --gold: #ffd766;
   --marked: #ff8fdc;
   --good: #7df0b0;
+  --trial: #2fe6dc;
 }
 
 body {

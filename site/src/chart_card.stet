@@ -77,7 +77,7 @@ view Entry(pairing: Pairing) {
     role="button"
     tabindex="0"
     aria-label={label}
-    aria-disabled={is_given or session.is_solved}
+    aria-disabled={is_given or session.is_solved or session.work.is_locked(:entry(pairing))}
     on.click={session.cycle_entry(pairing)}
     on.keydown.enter={if not event.repeat { session.cycle_entry(pairing) }}
     on.keydown.space.prevent={if not event.repeat { session.cycle_entry(pairing) }}

@@ -18,7 +18,11 @@ pub view MoveCard() {
       if session.selected is some(wrestler) {
         <h2>
           {name_of(wrestler)}
-          if session.game.puzzle.is_named(wrestler) { " " <small>"Her move is given"</small> }
+          if session.game.puzzle.is_named(wrestler) {
+            " " <small>"Her move is given"</small>
+          } else if session.work.is_locked(:wrestler(wrestler)) {
+            " " <small>"Her move is firm"</small>
+          }
         </h2>
         <p class="record">{describe_record(session.game, wrestler)}</p>
       } else {
@@ -44,7 +48,7 @@ view MoveColumn(move: Move) {
       data-tip="Use {move.title}"
       data-tip-keys={keys_for(move).0}
       aria-pressed={is_chosen}
-      disabled={not session.can_mark}
+      disabled={not session.can_mark_with(move)}
       on.click={session.choose(move)}
     >
       <Badge move={move} class="medal"/>
@@ -61,7 +65,7 @@ view MoveColumn(move: Move) {
       data-tip="Cross out {move.title}"
       data-tip-keys={keys_for(move).1.upper_ascii()}
       aria-pressed={is_crossed_out}
-      disabled={not session.can_mark or is_chosen}
+      disabled={not session.can_mark_with(move) or is_chosen}
       on.click={session.cross_out(move)}
     >
       <Icon name={icons.x}/>

@@ -95,3 +95,8 @@ pub fn press_anything(tab: BrowserTab, edit rng: Rng) {
       tab.click(if tab.is_disabled("Previous match") { "Next match" } else { "Previous match" })
   }
 }
+
+pub fn cross_out(tab: BrowserTab, wrestler: Int, move: Str) { give(tab, wrestler, "Cross out {move}") }
+
+// What the page asks, if a trial is open.
+pub fn question_of(tab: BrowserTab) -> Text? { tab.texts(css(".supposition")).first() }

@@ -5,10 +5,11 @@ import ./explain { explanation, nudge }
 import ./hints { Hint }
 import ./session
 import ./tools { Tool, Tools }
-import ./words { describe_standing }
+import ./trial_buttons { TrialButtons }
+import ./words { describe_standing, describe_supposition }
 
 pub view Ringside() {
-  <section class="panel ringside" aria-label="Ringside">
+  <section class="panel ringside" class.in-trial={session.is_in_trial} aria-label="Ringside">
     <div class="bar">
       <Tools/>
       <CardSwitch/>
@@ -27,7 +28,9 @@ pub view Ringside() {
       } else {
         <p class="standing">{describe_standing(session.game)}</p>
       }
+      if session.is_in_trial { <p class="supposition">{describe_supposition(session.work)}</p> }
     </div>
+    <TrialButtons/>
   </section>
 }
 

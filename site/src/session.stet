@@ -35,11 +35,16 @@ var history = History<Work>.new()
 pub live game = @work.game
 pub live broken_clues = @game.broken_clues()
 pub live is_solved = @game.is_solved()
+pub live is_in_trial = @work.is_in_trial()
 pub live can_undo = @history.can_undo() and not @is_solved
 pub live can_redo = @history.can_redo() and not @is_solved
 
-pub live can_mark =
-  not @is_solved and @selected is some(chosen) and not @game.puzzle.is_named(chosen)
+pub live can_mark = not @is_solved and @selected is some(chosen) and not @game.puzzle.is_named(chosen)
+  and not @work.is_locked(:wrestler(chosen))
+
+pub fn can_mark_with(move: Move) -> Bool {
+  @can_mark and @selected is some(chosen) and @work.choices(chosen).has(move)
+}
 
 fn addressed_billing() -> Billing? { Billing.from_code(try router.query("match")) }
 
@@ -124,7 +129,7 @@ pub action start_over() {
 
 pub fn choose(move: Move) {
   wrestler = @selected else return
-  if @can_mark and @game.notes.move_of(wrestler) != move { panpipes.play([move]) }
+  if can_mark_with(move) and @game.notes.move_of(wrestler) != move { panpipes.play([move]) }
   write(it => it.choose(wrestler, move))
 }
 
@@ -141,6 +146,14 @@ pub fn erase() {
 pub fn cycle_entry(pairing: Pairing) { write(it => it.cycle_entry(pairing.first, pairing.second)) }
 
 pub fn follow_hint(hint: Hint) { write(it => follow(edit it, hint)) }
+
+pub fn start_trial() { take_step(it => it.start_trial()) }
+
+pub fn keep_trial() { take_step(it => it.keep_trial()) }
+
+pub fn drop_trial() { take_step(it => it.drop_trial()) }
+
+pub fn rule_out_supposition() { take_step(it => it.rule_out_supposition()) }
 
 pub fn undo_step() {
   if @can_undo {

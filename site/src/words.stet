@@ -5,6 +5,7 @@ import ./moves { Move, all_moves }
 import ./puzzle { Puzzle }
 import ./ring { Bout, Wrestler }
 import ./wave { champions, most_wins }
+import ./work { Work }
 
 const names: List<Text> = [
   "Rosa", "Juana", "Elena", "Wara", "Carmen", "Silvia", "Nina", "Julia", "Marta", "Yola", "Benita",
@@ -83,6 +84,15 @@ pub fn describe_standing(game: Game) -> Text {
   }
 
   if left.is_empty() { "Solved!" } else { "{series(left, "and")} to go." }
+}
+
+pub fn describe_supposition(work: Work) -> Text {
+  match work.supposed() {
+    some(:wrestler(wrestler)) =>
+      "What if {name_of(wrestler)} uses {titles(work.game.notes.moves[wrestler].list(), "or")}?"
+    some(:entry(pairing)) => "What if {describe_entry(work.game, pairing)}?"
+    none => "Make a guess, and see where it leads."
+  }
 }
 
 pub fn describe_champions(puzzle: Puzzle) -> Text {

@@ -2,7 +2,9 @@
 import json { Json }
 import ./game { Game }
 import ./hints { Subject, subjects_in }
+import ./moves { MoveSet, all_moves }
 import ./notes { Guess, Notes }
+import ./ring { Wrestler }
 
 // `firm` is the game as it stood when the trial began. `changed` has the wrestlers and entries that
 // now differ from it, beginning with the one that has differed longest without a break.
@@ -39,6 +41,16 @@ pub fn Work.is_in_trial(self) -> Bool { @trial is not none }
 // Outside a trial, all that's written is firm.
 pub fn Work.firm(self) -> read Game {
   if @trial is some(trial) { trial.firm } else { @game }
+}
+
+// The moves that a wrestler goes back to when she's erased, unless she's named.
+pub fn Work.choices(self, wrestler: Wrestler) -> MoveSet {
+  if @is_in_trial() { @firm().notes.moves[wrestler] } else { all_moves }
+}
+
+// Whether the firm sheet of an open trial has settled this wrestler or entry.
+pub fn Work.is_locked(self, subject: Subject) -> Bool {
+  @is_in_trial() and not subject.guesses().any(guess => @firm().notes.is_open(guess))
 }
 
 pub fn Work.is_trying(self, subject: Subject) -> Bool {
