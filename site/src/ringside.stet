@@ -13,14 +13,7 @@ pub view Ringside() {
     <div class="bar">
       <Tools/>
       <CardSwitch/>
-      <button class="primary" disabled={session.is_solved} on.click={coach.go_on()}>
-        <Icon name={icons.lightbulb}/>
-        match coach.hint {
-          none => "Hint"
-          some(:mistake(_)) => "Erase it"
-          some(:step(_)) => if coach.is_explained { "Write it in" } else { "Why?" }
-        }
-      </button>
+      if not session.is_in_trial { <HintButton/> }
     </div>
     <div role="status">
       if coach.hint is some(hint) {
@@ -28,7 +21,9 @@ pub view Ringside() {
       } else {
         <p class="standing">{describe_standing(session.game)}</p>
       }
-      if session.is_in_trial { <p class="supposition">{describe_supposition(session.work)}</p> }
+      if session.is_in_trial {
+        <p class="supposition">{describe_supposition(session.work)}</p>
+      }
     </div>
     <TrialButtons/>
   </section>
@@ -45,6 +40,17 @@ view CardSwitch() {
     on.click={session.show_chart(not session.shows_chart)}
   >
     if not session.shows_chart { "Chart" } else if session.is_solved { "Result" } else { "Moves" }
+  </button>
+}
+
+view HintButton() {
+  <button class="primary" disabled={session.is_solved} on.click={coach.go_on()}>
+    <Icon name={icons.lightbulb}/>
+    match coach.hint {
+      none => "Hint"
+      some(:mistake(_)) => "Erase it"
+      some(:step(_)) => if coach.is_explained { "Write it in" } else { "Why?" }
+    }
   </button>
 }
 

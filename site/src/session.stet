@@ -39,7 +39,9 @@ pub live is_in_trial = @work.is_in_trial()
 pub live can_undo = @history.can_undo() and not @is_solved
 pub live can_redo = @history.can_redo() and not @is_solved
 
-pub live can_mark = not @is_solved and @selected is some(chosen) and not @game.puzzle.is_named(chosen)
+pub live can_mark = not @is_solved
+  and @selected is some(chosen)
+  and not @game.puzzle.is_named(chosen)
   and not @work.is_locked(:wrestler(chosen))
 
 pub fn can_mark_with(move: Move) -> Bool {
@@ -105,23 +107,28 @@ fn write(change: fn(edit Game)) {
   take_step(it => it.write(written))
 }
 
+// A trial only adds to its firm sheet, so this says that both are blank.
 live is_blank = @game == Game(copy @game.puzzle)
 
 pub action start_over() {
   skip if running
 
-  if @is_blank { return }
-  is_agreed = await dialog.confirm(
-    "Start this ring over?",
-    detail: "This erases all that you’ve written on the ring and its chart. Undo can bring it back, until you reload or leave the match.",
-    accept: "Yes, start over",
-    decline: "Keep my work",
-    is_destructive: true,
-  )
+  if not @is_blank {
+    ending = if @is_in_trial { ", and ends the trial" } else { "" }
+    is_agreed = await dialog.confirm(
+      "Start this ring over?",
+      detail: "This erases all that you’ve written on the ring and its chart{ending}. Undo can bring it back, until you reload or leave the match.",
+      accept: "Yes, start over",
+      decline: "Keep my work",
+      is_destructive: true,
+    )
 
-  // Another tab may have started over in the meantime.
-  if not is_agreed or @is_blank { return }
+    if not is_agreed { return }
+  }
+
+  // There may be nothing to erase, as when another tab has started over in the meantime.
   fresh = Work(Game(copy @game.puzzle))
+  if fresh == @work { return }
   @history.record(replace(edit @work, fresh))
   save()
   finale.stop()

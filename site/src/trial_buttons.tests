@@ -146,3 +146,93 @@ test "ruling out the last wrong guess solves the ring, with the wave and the sta
   expect tab.is_visible("Everyone in the ring!") and tab.is_visible("Undercard ★1")
   expect tab.is_disabled("What if")
 }
+
+test "a trial puts a hint away and gives none, and what's kept is judged like any other work" {
+  tab = open_undercard()
+  tab.click("Hint")
+  expect tab.is_visible(css(".hint")) and tab.is_visible(css(".marked"))
+  tab.click("What if")
+  tab.press("h")
+  expect tab.count(css(".hint, .marked")) == 0 and not tab.is_visible("Hint")
+  give(tab, 6, "Volcano")
+  tab.press("h")
+  expect tab.is_visible(css("#wrestler-6 .hat.broken")) and tab.count(css(".hint, .marked")) == 0
+  tab.click("Keep")
+  expect label_of(tab, 6) == "Nina: Volcano, 0 wins" and question_of(tab) is none
+  expect tab.is_visible(css("#wrestler-6 .hat.broken")) and not tab.is_visible(css(".hint"))
+  tab.click("Hint")
+  expect tab.texts(css(".hint p")) == ["Nina’s move isn’t right."]
+}
+
+test "a hint goes however a trial comes to be open, and doesn't come back when it ends" {
+  (tab, other) = (open_undercard(), open_undercard())
+  for press in ["What if", "Drop", "Hint", "Undo"] { tab.click(press) }
+  expect question_of(tab) == invitation and tab.count(css(".hint, .marked")) == 0
+  tab.click("Redo")
+  expect tab.count(css(".hint, .marked")) == 0
+  tab.click("Hint")
+  other.click("What if")
+  wait(1s)
+  expect question_of(tab) == invitation and tab.count(css(".hint, .marked")) == 0
+}
+
+// Puma is right for Carmen, and no one clue is enough to rule out Lightning.
+test "in a trial, the page tells a right guess from a wrong one by nothing but its move" {
+  pages = ["Puma", "Lightning"].map(move => {
+    tab = open_tab("/?match=undercard-1", browser: move)
+    tab.store(:local, "muted", "true")
+    tab.click("What if")
+    give(tab, 4, move)
+    for _ in 0..3 { tab.press("h") }
+    expect tab.count(css(".hint, .marked, .broken, .winning, .losing, .golden")) == 0
+    shown = tab.texts(css(".ringside, .arena .hat text, button:disabled"))
+    tab.click("Rule it out")
+    expect not label_of(tab, 4).contains(move) and tab.count(css("#wrestler-4 .pencil")) == 4
+    shown.map(text => text.replace(move, "a move"))
+  })
+
+  expect pages[0] == pages[1]
+}
+
+test "Start over ends a trial, Undo brings both sheets back, and solving keeps the trial" {
+  tab = open_undercard()
+  give(tab, 4, "Puma")
+  tab.click("What if")
+  give(tab, 8, "Puma")
+  for press in ["Start over", "Yes, start over"] { tab.click(press) }
+  expect sheet_of(tab) == sheet_with(4, []) and question_of(tab) is none
+  tab.click("Undo")
+  pick(tab, 4)
+  expect label_of(tab, 4) == "Carmen: Puma" and tab.is_visible("Her move is firm")
+  expect question_of(tab) == "What if Marta uses Puma?"
+
+  for wrestler in [1, 9] { give(tab, wrestler, "Lightning") }
+  for wrestler in [2, 6, 13, 16] { give(tab, wrestler, "Puma") }
+  for wrestler in [12, 17, 18] { give(tab, wrestler, "Twister") }
+  expect tab.is_visible("8 arrows of the chart to go.")
+  fill_chart(tab)
+  expect tab.is_visible("Everyone in the ring!") and tab.is_visible("Undercard ★1")
+  expect question_of(tab) is none
+  tab.reload()
+  expect tab.is_visible("¡Bravo! You’ve solved it.") and question_of(tab) is none
+  expect tab.is_disabled("What if")
+}
+
+test "Start over asks if just one of the sheets has anything written" {
+  tab = open_undercard()
+  pick(tab, 4)
+  for press in each(["Puma", "What if"], ["What if", "Puma"]) { tab.click(press) }
+  before = (sheet_of(tab), question_of(tab))
+  tab.click("Start over")
+  expect tab.has_text(css("dialog"), "and ends the trial")
+  tab.click("Keep my work")
+  expect (sheet_of(tab), question_of(tab)) == before
+}
+
+test "Start over ends a trial with two blank sheets without asking, as a step" {
+  tab = open_undercard()
+  for press in ["What if", "Start over"] { tab.click(press) }
+  expect not tab.is_visible(css("dialog")) and question_of(tab) is none
+  tab.click("Undo")
+  expect question_of(tab) == invitation
+}
