@@ -53,6 +53,9 @@ dialog { border: 1px solid var(--line); background: var(--panel); color: var(--c
 dialog h2 { color: var(--gold); font: 700 1.4rem var(--font-heading) }
 dialog > p { color: var(--cream) }
 
+/* Every other mark is round, so a trial's can be told by their shape alone. */
+.trial-square { fill: var(--trial) }
+
 /* Each move has a color, and a deeper one for its ruffles. */
 .move-condor { --move: #b793ff; --deep: #7a4be0 }
 .move-puma { --move: #4fd889; --deep: #149a58 }

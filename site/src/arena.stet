@@ -25,7 +25,7 @@ pub view Arena() {
     role="group"
     aria-label="The ring"
   >
-    <Venue is_cheering={session.is_solved}/>
+    <Venue is_cheering={session.is_solved} is_in_trial={session.is_in_trial}/>
     <g transform="scale({scale.to_fixed(3)})" style.--scale={scale} key={session.billing}>
       for wrestler in @ring.wrestlers() { <Contender wrestler={wrestler}/> }
       for bout in @ring.bouts() key (bout.first, bout.second) { <BoutMark bout={bout}/> }

@@ -5,7 +5,7 @@ import ./emblems { Badge, Medal }
 import ./moves { Move }
 import ./session
 import ./shapes { Point, arrow, polar }
-import ./words { describe_entry }
+import ./words { describe_entry, trial_note }
 
 const star_radius = 118.0
 const medal_radius = 23.0
@@ -65,7 +65,8 @@ view Entry(pairing: Pairing) {
   winner = winner_of(pairing)
   (from, to) = ends_of(pairing)
   is_given = session.game.puzzle.is_charted(pairing.first, pairing.second)
-  label = describe_entry(session.game, pairing)
+  is_trying = session.work.is_trying(:entry(pairing))
+  label = "{describe_entry(session.game, pairing)}{trial_note(is_trying)}"
 
   <g
     class="entry move-{winner?.name else "unknown"}"
@@ -82,8 +83,9 @@ view Entry(pairing: Pairing) {
     on.keydown.enter={if not event.repeat { session.cycle_entry(pairing) }}
     on.keydown.space.prevent={if not event.repeat { session.cycle_entry(pairing) }}
   >
+    if is_trying { <rect class="trial-square" x="-15" y="-15" width="30" height="30" rx="2"/> }
     <circle class="reach" r="21"/>
-    <circle class="disk" r="15"/>
+    <circle class="disk" r={if is_trying { 12.5 } else { 15.0 }}/>
     if winner is none {
       <text y="6">"?"</text>
     } else {

@@ -14,6 +14,10 @@
 .focus-ring circle + circle { stroke: #fff; stroke-width: 2; stroke-dasharray: 7 4 }
 .wrestler:focus-visible .focus-ring { visibility: visible }
 
+/* She gathers in her skirt, so that the square shows all the way round her. */
+.trial-square ~ .stance :global(.skirt) { scale: 0.88 }
+.trial-square ~ .stance :global(.shadow) { fill: var(--ink); scale: 0.91; translate: 0 -3.6px }
+
 .glory { fill: var(--cream); animation: glory 0.6s ease-out }
 
 .stance { transition: 0.22s cubic-bezier(0.3, 1.5, 0.6, 1); transition-property: translate, scale, rotate }

@@ -6,7 +6,7 @@ import ./ring { Wrestler }
 import ./session
 import ./shapes { Point, position_of, starburst }
 import ./wave { champions, rivals_on, wins_by }
-import ./words { describe_wrestler, name_of }
+import ./words { describe_wrestler, name_of, trial_note }
 
 const glory = starburst(62.0, 20)
 
@@ -19,6 +19,7 @@ pub view Contender(wrestler: Wrestler) {
   rivals = rivals_on(@puzzle.ring, wrestler, finale.beat else 0)
   shift = lunge(wrestler, rivals)
   hat = hat_state(wrestler)
+  is_trying = session.work.is_trying(:wrestler(wrestler))
 
   <g
     class="wrestler"
@@ -28,13 +29,14 @@ pub view Contender(wrestler: Wrestler) {
     role="button"
     tabindex={if wrestler == (session.selected else @puzzle.ring.center()) { 0 } else { -1 }}
     aria-pressed={session.selected == wrestler}
-    aria-label={describe_wrestler(session.game, wrestler)}
+    aria-label="{describe_wrestler(session.game, wrestler)}{trial_note(is_trying)}"
     aria-description={if hat == :broken { some("Her number can’t be met.") } else { none }}
     on.click={session.select(wrestler)}
     on.focus={session.select(wrestler)}
     on.keydown.enter={session.select(wrestler)}
     on.keydown.space.prevent={session.select(wrestler)}
   >
+    if is_trying { <rect class="trial-square" x="-42" y="-42" width="84" height="84" rx="4"/> }
     <circle class="halo" r="48"/>
     if @golden.has(wrestler) { <polygon class="glory" points={glory}/> }
     <g

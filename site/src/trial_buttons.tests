@@ -1,5 +1,6 @@
 // Plays trials on the first undercard, where Juana is 1, Carmen is 4, Nina is 6 and Marta is 8.
-import test_tabs { css, open_tab, wait }
+import test_tabs { BrowserTab, css, open_tab, wait }
+import ./chart { pairings }
 import ./playing {
   cross_out, fill_chart, fill_ring, give, label_of, open_undercard, pick, question_of, sheet_of,
 }
@@ -16,21 +17,34 @@ fn sheet_with(wrestler: Int, crosses: [Str]) -> List<Text> {
   sheet_of(tab)
 }
 
+// The wrestlers and entries that stand on a square, which a screen reader has to be told of too.
+fn on_squares(tab: BrowserTab) -> List<Text> {
+  ids = List.filled_by(19, wrestler => "wrestler-{wrestler}")
+    + pairings.map(pairing => "entry-{pairing.first.name}-{pairing.second.name}")
+  drawn = ids.filter(id => tab.is_visible(css("#{id} .trial-square")))
+  expect drawn == ids.filter(id => tab.count(css("#{id}" + `[aria-label$=" (trial)"]`)) == 1)
+  drawn
+}
+
 test "Drop gives back the firm sheet, and Undo and Redo go through the trial step by step" {
   tab = open_undercard()
   cross_out(tab, 4, "Condor")
   tab.click("What if")
   expect question_of(tab) == invitation and not tab.is_visible("What if")
+  expect tab.is_visible(css(".trial-tape")) and on_squares(tab).is_empty()
   give(tab, 4, "Twister")
   give(tab, 8, "Puma")
   tab.click("Puma or Volcano?")
   tried = sheet_of(tab)
-  expect question_of(tab) == "What if Carmen uses Twister?"
+  squares: List<Text> = ["wrestler-4", "wrestler-8", "entry-puma-volcano"]
+  expect question_of(tab) == "What if Carmen uses Twister?" and on_squares(tab) == squares
   tab.click("Drop")
+  expect not tab.is_visible(css(".trial-tape")) and on_squares(tab).is_empty()
   firm = sheet_with(4, ["Condor"])
   expect sheet_of(tab) == firm and question_of(tab) is none
   tab.click("Undo")
   expect sheet_of(tab) == tried and question_of(tab) == "What if Carmen uses Twister?"
+  expect on_squares(tab) == squares
   tab.click("Redo")
   expect sheet_of(tab) == firm and question_of(tab) is none
 
@@ -56,6 +70,7 @@ test "a trial outlasts a reload and another match, and a second tab can end it" 
   other = open_undercard()
   for shown in [tab, other] {
     expect sheet_of(shown) == tried and question_of(shown) == "What if Marta uses Twister?"
+    expect on_squares(shown) == ["wrestler-4", "wrestler-8"]
   }
 
   other.click("Rule it out")
@@ -157,7 +172,9 @@ test "a trial puts a hint away and gives none, and what's kept is judged like an
   give(tab, 6, "Volcano")
   tab.press("h")
   expect tab.is_visible(css("#wrestler-6 .hat.broken")) and tab.count(css(".hint, .marked")) == 0
+  expect on_squares(tab) == ["wrestler-6"]
   tab.click("Keep")
+  expect on_squares(tab).is_empty()
   expect label_of(tab, 6) == "Nina: Volcano, 0 wins" and question_of(tab) is none
   expect tab.is_visible(css("#wrestler-6 .hat.broken")) and not tab.is_visible(css(".hint"))
   tab.click("Hint")

@@ -17,6 +17,11 @@
 .rope-1 { stroke: #ffd23f }
 .rope-2 { stroke: #1fae64 }
 
+/* In a trial, the ring is taped off. */
+.apron.in-trial { stroke: var(--trial) }
+.apron.in-trial + .weave { display: none }
+.trial-tape { fill: none; stroke: var(--trial); stroke-width: 6; stroke-dasharray: 7 3; stroke-dashoffset: 3.5 }
+
 .post { fill: var(--cream); stroke: var(--ink); stroke-width: 3 }
 .post circle + circle { fill: #c2185b; stroke: none }
 
