@@ -68,6 +68,7 @@ test "every button is within the screen's width, however many stars there are" {
   tab = open_match("title_night-9999")
   award_stars(tab, each(0, 1, 99, 9999))
   tab.press("h")
+  if each(false, true) { tab.click("What if") }
   for width in [320, 360, 390, 412, 639, 640, 820, 1119, 1120, 1280] {
     for height in [360, 1200] {
       tab.resize(width, height)

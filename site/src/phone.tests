@@ -4,7 +4,7 @@ import test_tabs { BoundingBox, BrowserTab, css, open_blank_tab, wait }
 import ./chart { Pairing, pairings }
 import ./levels { Billing, Level }
 import ./moves { Move }
-import ./playing { award_stars, label_of }
+import ./playing { award_stars, cross_out, label_of, question_of }
 import ./setter { set_puzzle }
 
 with test_tabs
@@ -235,6 +235,75 @@ test "a name hides none of her pencil marks" {
   name = tab.bounding_box(css(".name-tag"))
   marks = tab.bounding_boxes(css("#wrestler-0 .pencil"))
   expect marks.size == 4 and marks.all(mark => mark.y + mark.height / 2.0 > name.y + name.height)
+}
+
+// The question, the standing and every button are whole on the screen, and none covers another.
+fn Phone.expect_whole_trial(self) {
+  @expect_whole_ring()
+  card = @tab.bounding_box(css(".ringside"))
+  parts = @tab.bounding_boxes(css(".supposition, .standing, .ringside button"))
+  expect @has_on_screen(card) and parts.size == 10
+  for box in parts {
+    expect is_inside(box, card) and box.width >= 24.0 and box.height >= 14.0
+    expect parts.count(other => other.overlaps(box)) == 1
+  }
+}
+
+test "a trial is played on the largest ring with its buttons, its question and every wrestler" {
+  set_time_limit(120s)
+  phone = open_phone("title_night-3", each(ticket_sizes))
+  entry = css("#entry-puma-volcano")
+  for target in ["What if", css("#wrestler-0"), "Cross out Condor", entry, entry] {
+    phone.reach(target)
+    phone.expect_whole_trial()
+  }
+
+  expect phone.tab.is_visible("Volcano beats Puma (trial)")
+  expect question_of(phone.tab) == "What if Rosa uses Puma, Lightning, Twister or Volcano?"
+  phone.press("Rule it out")
+  expect label_of(phone.tab, 0) == "Rosa: Condor, 3 wins"
+    and phone.tab.is_visible("Puma or Volcano?")
+}
+
+test "a trial can be started while the longest of a hint's buttons shows" {
+  set_time_limit(120s)
+  phone = open_phone("title_night-3", (360, 640))
+  for press in ["Hint", "Why?"] { phone.press(press) }
+  buttons = phone.tab.bounding_boxes(css(".ringside button"))
+  for box in buttons {
+    expect box.width >= 30.0 and buttons.count(other => other.overlaps(box)) == 1
+  }
+
+  phone.press("What if")
+  phone.expect_whole_trial()
+}
+
+test "at every size, the longest question fits with either card, and no square hides a number" {
+  set_time_limit(600s)
+  tab = open_phone("title_night-1", (360, 640)).tab
+  award_stars(tab, 99)
+  tab.click("What if")
+  cross_out(tab, 18, "Puma")
+  expect question_of(tab) == "What if Kantuta uses Condor, Lightning, Twister or Volcano?"
+  for wrestler in 0..37 {
+    if wrestler != 18 { tab.press_in(css("#wrestler-{wrestler}"), "1") }
+  }
+
+  // A square is drawn under its own wrestler, and keeps clear of the others' hats.
+  squares = tab.bounding_boxes(css(".arena .trial-square"))
+  numbers = tab.bounding_boxes(css(".arena .hat text"))
+  expect squares.size == 27 and tab.count(css(".trial-square ~ .stance")) == 27
+  for square in squares {
+    expect numbers.all(box => is_inside(box, square) or not box.overlaps(square))
+  }
+
+  if each(false, true) { tab.click("Chart") }
+  for width in [360, 390, 430, 639] {
+    for height in [640, 667, 720, 799, 800, 860, 1100] {
+      tab.resize(width, height)
+      Phone { tab, width, height }.expect_whole_trial()
+    }
+  }
 }
 
 test "a laptop has both cards, and no switch" {

@@ -20,10 +20,33 @@
 
 /* The words take what room is left, and the buttons stay put along the bottom of the screen. */
 @media (width < 40rem) {
-  .ringside { grid-template: minmax(0, 1fr) auto / minmax(0, 1fr); align-content: stretch }
-  .bar { order: 1; flex-wrap: nowrap; gap: 0.25rem }
-  .bar > button { flex: none; height: var(--button-height); min-height: 0; padding: 0 0.5rem; font-size: 0.875rem }
-  .switch { display: inline-flex; width: 3.9rem; margin-right: auto }
+  .ringside {
+    --endings-width: 7rem;
+    grid-template:
+      "words words words words" minmax(0, 1fr)
+      "tools switch trial hint" auto
+      / minmax(0, max-content) max-content minmax(max-content, 1fr) max-content;
+    align-content: stretch;
+    column-gap: 0;
+  }
+
+  [role="status"] { grid-area: words; contain: inline-size }
+  .bar { display: contents }
+  .bar > button { height: var(--button-height); min-height: 0; padding: 0 0.4rem; font-size: 0.875rem }
+  .bar > .primary { grid-area: hint; min-width: 5rem; margin-left: 0.25rem }
+  .switch { display: inline-flex; grid-area: switch; width: 3.5rem; margin-inline: 0.25rem }
+
+  /* The question stands beside Keep and Drop, and takes the room that it needs from the standing. */
+  .in-trial [role="status"] { display: grid; grid-template-rows: minmax(0, 1fr) auto }
+  .in-trial .standing { overflow-y: auto; font-size: 0.72rem }
+  .ringside .supposition {
+    align-content: center;
+    min-height: var(--button-height);
+    margin: 0 calc(var(--endings-width) + 0.25rem) 0 0;
+    font-size: 0.82rem;
+    line-height: 1rem;
+  }
+
   .hint { height: 100%; padding: 0 0 0 0.5rem }
 
   /* A pink glow at the bottom shows that there's more to scroll to. */
@@ -37,4 +60,13 @@
       linear-gradient(var(--panel), var(--panel)) bottom / 100% 0.7rem no-repeat local,
       linear-gradient(transparent, #ff8fdc80) bottom / 100% 0.6rem no-repeat;
   }
+}
+
+/* What if takes the room of the hint's bulb. */
+@media (width < 25rem) {
+  .primary :global(svg) { display: none }
+}
+
+@media (width < 22.5rem) {
+  .bar > .primary { min-width: 0 }
 }
