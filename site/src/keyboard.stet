@@ -5,7 +5,18 @@ import ./moves { Move }
 import ./ring { Direction }
 import ./session
 
-pub type Action = choose(Move) | cross_out(Move) | step(Direction) | erase | undo | redo | hint
+pub type Action =
+  | choose(Move)
+  | cross_out(Move)
+  | step(Direction)
+  | erase
+  | undo
+  | redo
+  | hint
+  | start_trial
+  | keep_trial
+  | drop_trial
+  | rule_out_supposition
 
 // The keys lie as the buttons do, with each move's cross under it.
 pub table keys_for(move: Move) -> (Keys, Keys) {
@@ -28,6 +39,10 @@ const other_commands: List<Command<Action>> = [
   Command { id: :step(:down), label: "Wrestler below", keys: "down" },
   Command { id: :erase, label: "Erase", keys: "backspace" },
   Command { id: :hint, label: "Hint, and then more of it", keys: "h" },
+  Command { id: :start_trial, label: "What if: start a trial", keys: "i" },
+  Command { id: :keep_trial, label: "Keep the trial", keys: "k" },
+  Command { id: :drop_trial, label: "Drop the trial", keys: "d" },
+  Command { id: :rule_out_supposition, label: "Rule out its supposition", keys: "o" },
   Command { id: :undo, label: "Undo", keys: "mod+z" },
   Command { id: :redo, label: "Redo", keys: "mod+shift+z" },
 ]
@@ -38,6 +53,7 @@ var listener = Listener()
 
 pub fn press(event: KeyEvent) {
   wanted = @listener.press(event, commands) else return
+  was_in_trial = session.is_in_trial
   match wanted {
     // A key that's held down would otherwise switch its move on and off.
     :choose(_) | :cross_out(_) if event.repeat => return
@@ -46,8 +62,25 @@ pub fn press(event: KeyEvent) {
     :step(direction) => step(direction)
     :erase => session.erase()
     :hint => if not event.repeat { coach.go_on() }
+    :start_trial => session.start_trial()
+    :keep_trial => session.keep_trial()
+    :drop_trial => session.drop_trial()
+    :rule_out_supposition => session.rule_out_supposition()
     :undo => session.undo_step()
     :redo => session.redo_step()
+  }
+
+  if session.is_in_trial != was_in_trial { keep_place() }
+}
+
+// Starting or ending a trial takes some buttons away, and disables others. If that leaves no
+// control with the focus, it goes to the trial's buttons.
+pub action keep_place() {
+  restart if running
+
+  await next_draw()
+  if Window.find(`button:focus:enabled, [role="button"]:focus`, "id").is_empty() {
+    Window.focus(if session.is_in_trial { "drop" } else { "what-if" })
   }
 }
 

@@ -1,6 +1,6 @@
 import random
 import test_tabs { css, open_tab, wait }
-import ./playing { label_of, open_match, open_undercard, sheet_of, solve_by_hints }
+import ./playing { label_of, open_match, open_undercard, question_of, sheet_of, solve_by_hints }
 
 with test_tabs
 
@@ -82,4 +82,66 @@ test "a wrestler is ringed just while she has the keyboard's focus, whoever is s
         == tab.is_focused(css("#wrestler-{wrestler}"))
     }
   }
+}
+
+// What each way of ending a trial leaves of the guess that Marta uses Puma.
+const endings = [
+  ("k", "Keep", "Marta: Puma"),
+  ("d", "Drop", "Marta: no move yet"),
+  ("o", "Rule it out", "Marta: Condor, Lightning, Twister or Volcano"),
+]
+
+test "keys start a trial and end it each way, and the focus stays in the ring" {
+  (ending, _, left) = each(endings)
+  tab = open_undercard()
+  for key in ["left", "left", "i", "2", "i"] { tab.press(key) }
+  expect question_of(tab) == "What if Marta uses Puma?" and tab.is_focused(css("#wrestler-8"))
+  tab.press(ending)
+  expect question_of(tab) is none and label_of(tab, 8) == left
+  expect tab.is_focused(css("#wrestler-8"))
+}
+
+test "the keys that end a trial do nothing without one, nor O without a supposition" {
+  tab = open_undercard()
+  for key in ["k", "d", "o"] { tab.press(key) }
+  expect tab.is_disabled("Undo")
+  for key in ["i", "o"] { tab.press(key) }
+  expect question_of(tab) is not none
+}
+
+test "a trial's buttons hand the focus on, and a held Enter presses just one of them" {
+  set_time_limit(120s)
+  (_, ending, left) = each(endings)
+  tab = open_undercard()
+  for key in ["left", "left"] { tab.press(key) }
+  for (button, next) in [("What if", "Drop"), (ending, "What if")] {
+    tab.focus(button)
+    tab.key_down("enter")
+    expect tab.is_focused(next)
+    tab.key_repeat("enter")
+    tab.key_up("enter")
+    expect tab.is_focused(next)
+    if next == "Drop" { tab.press("2") }
+  }
+
+  expect question_of(tab) is none and label_of(tab, 8) == left
+}
+
+test "when a key starts or ends a trial, the focus moves only if its button has gone or is disabled" {
+  set_time_limit(120s)
+  (focused, next) = each(
+    ("Hint", "Drop"),
+    ("What if", "Drop"),
+    ("Puma", "Drop"),
+    ("Erase", "Drop"),
+    ("Start over", "Start over"),
+    ("Condor or Puma?", "Condor or Puma?"),
+  )
+
+  tab = open_undercard()
+  for key in ["left", "left", "2"] { tab.press(key) }
+  tab.press_in(focused, "i")
+  expect tab.is_focused(next)
+  tab.press("ctrl+z")
+  expect tab.is_focused(if next == "Drop" { "What if" } else { next })
 }

@@ -1,20 +1,59 @@
 // The button that starts a trial, or else the three that end it.
+import ./keyboard
 import ./session
 
 pub view TrialButtons() {
-  <div class="trial-buttons" role="group" aria-label="Trial">
+  // The focus passes from button to button here, so a held Enter would start and end many trials.
+  <div
+    class="trial-buttons"
+    role="group"
+    aria-label="Trial"
+    on.keydown.enter={if event.repeat { event.prevent_default() }}
+  >
     if session.is_in_trial {
-      <button class="ending" on.click={session.keep_trial()}>"Keep"</button>
-      <button class="ending" on.click={session.drop_trial()}>"Drop"</button>
-      <button
-        class="ending"
+      <Ending label="Keep" tip="Make it all firm" keys="K" on.press={session.keep_trial()}/>
+      <Ending
+        id="drop"
+        label="Drop"
+        tip="Take it all back"
+        keys="D"
+        on.press={session.drop_trial()}
+      />
+      <Ending
+        label="Rule it out"
+        tip="Take it all back, and write the opposite"
+        keys="O"
         disabled={session.work.supposed() is none}
-        on.click={session.rule_out_supposition()}
-      >
-        "Rule it out"
-      </button>
+        on.press={session.rule_out_supposition()}
+      />
     } else {
-      <button disabled={session.is_solved} on.click={session.start_trial()}>"What if"</button>
+      <button
+        id="what-if"
+        data-tip="Try a guess"
+        data-tip-keys="I"
+        disabled={session.is_solved}
+        on.click={
+          session.start_trial()
+          keyboard.keep_place()
+        }
+      >
+        "What if"
+      </button>
     }
   </div>
+}
+
+view Ending(label: Str, tip: Str, keys: Str, on.press, ...button) {
+  <button
+    class="ending"
+    data-tip={tip}
+    data-tip-keys={keys}
+    on.click={
+      on.press()
+      keyboard.keep_place()
+    }
+    ...
+  >
+    {label}
+  </button>
 }

@@ -159,7 +159,7 @@ test "ruling out the last wrong guess solves the ring, with the wave and the sta
   for move in ["Condor", "Lightning", "Twister"] { cross_out(tab, 4, move) }
   for press in ["What if", "Volcano", "Rule it out"] { tab.click(press) }
   expect tab.is_visible("Everyone in the ring!") and tab.is_visible("Undercard ★1")
-  expect tab.is_disabled("What if")
+  expect tab.is_disabled("What if") and tab.is_focused(css(".trial-buttons"))
 }
 
 test "a trial puts a hint away and gives none, and what's kept is judged like any other work" {
