@@ -19,6 +19,14 @@ test "the help says what red and green mean on a hat" {
   expect tab.has_text(css("dialog"), each("A hat turns red when", "Her number turns green when"))
 }
 
+test "the help explains trials, and lists their keys" {
+  tab = open_undercard()
+  for press in ["How to play", "Keys"] { tab.click(press) }
+  for words in ["What if starts a trial", "Rule it out takes it all back", "Drop the trial"] {
+    expect tab.has_text(css("dialog"), words)
+  }
+}
+
 test "sound stays off once it's turned off" {
   tab = open_tab("/")
   tab.click("Turn sound off")

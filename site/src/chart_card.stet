@@ -83,7 +83,9 @@ view Entry(pairing: Pairing) {
     on.keydown.enter={if not event.repeat { session.cycle_entry(pairing) }}
     on.keydown.space.prevent={if not event.repeat { session.cycle_entry(pairing) }}
   >
-    if is_trying { <rect class="trial-square" x="-15" y="-15" width="30" height="30" rx="2"/> }
+    if is_trying {
+      <rect class="trial-square" x="-15" y="-15" width="30" height="30" rx="2"/>
+    }
     <circle class="reach" r="21"/>
     <circle class="disk" r={if is_trying { 12.5 } else { 15.0 }}/>
     if winner is none {

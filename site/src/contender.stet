@@ -36,7 +36,9 @@ pub view Contender(wrestler: Wrestler) {
     on.keydown.enter={session.select(wrestler)}
     on.keydown.space.prevent={session.select(wrestler)}
   >
-    if is_trying { <rect class="trial-square" x="-42" y="-42" width="84" height="84" rx="4"/> }
+    if is_trying {
+      <rect class="trial-square" x="-42" y="-42" width="84" height="84" rx="4"/>
+    }
     <circle class="halo" r="48"/>
     if @golden.has(wrestler) { <polygon class="glory" points={glory}/> }
     <g

@@ -42,7 +42,7 @@ const other_commands: List<Command<Action>> = [
   Command { id: :start_trial, label: "What if: start a trial", keys: "i" },
   Command { id: :keep_trial, label: "Keep the trial", keys: "k" },
   Command { id: :drop_trial, label: "Drop the trial", keys: "d" },
-  Command { id: :rule_out_supposition, label: "Rule out its supposition", keys: "o" },
+  Command { id: :rule_out_supposition, label: "Rule out its guess", keys: "o" },
   Command { id: :undo, label: "Undo", keys: "mod+z" },
   Command { id: :redo, label: "Redo", keys: "mod+shift+z" },
 ]

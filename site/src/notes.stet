@@ -61,7 +61,8 @@ pub fn Notes.joined_with(self, other: Notes) -> Notes {
     result.victims[Int(move)] == @victims[Int(move)].shared_with(other.victims[Int(move)])
   }
 
-  moves = List.filled_by(@moves.size, wrestler => @moves[wrestler].shared_with(other.moves[wrestler]))
+  moves =
+    List.filled_by(@moves.size, wrestler => @moves[wrestler].shared_with(other.moves[wrestler]))
   var victims = @victims
   for i in 0..5 { victims[i] = @victims[i].shared_with(other.victims[i]) }
   Notes { moves, victims }

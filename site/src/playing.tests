@@ -96,7 +96,9 @@ pub fn press_anything(tab: BrowserTab, edit rng: Rng) {
   }
 }
 
-pub fn cross_out(tab: BrowserTab, wrestler: Int, move: Str) { give(tab, wrestler, "Cross out {move}") }
+pub fn cross_out(tab: BrowserTab, wrestler: Int, move: Str) {
+  give(tab, wrestler, "Cross out {move}")
+}
 
 // What the page asks, if a trial is open.
 pub fn question_of(tab: BrowserTab) -> Text? { tab.texts(css(".supposition")).first() }

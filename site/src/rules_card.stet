@@ -69,6 +69,22 @@ pub view HelpDialog(on.close) {
       "wrong."
     </p>
     <p>"A good start is an arrow between two colored skirts, since it belongs in the chart too."</p>
+    <h3>"Trying a guess"</h3>
+    <p>
+      "If you’re stuck, " <b>"What if"</b>
+      " starts a trial. All that you’ve written so far is firm, and you can only add to it. "
+      "What you add stands on a square, and the oldest of it is the guess that the page asks about. "
+      "There are no hints until the trial ends."
+    </p>
+    <p>
+      <b>"Keep"</b>
+      " makes it all firm, and "
+      <b>"Drop"</b>
+      " takes it all back. "
+      <b>"Rule it out"</b>
+      " takes it all back too, and writes in the opposite of your guess. It takes your word for that, "
+      "even if the guess was right. A trial that solves the ring is kept at once."
+    </p>
     <details>
       <summary>"Keys"</summary>
       <shortcuts.Sheet commands={keyboard.commands}/>

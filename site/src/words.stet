@@ -69,7 +69,9 @@ pub fn describe_entry(game: Game, pairing: Pairing) -> Text {
 }
 
 // What a screen reader says after a wrestler or an entry, in place of the trial's square.
-pub fn trial_note(is_trying: Bool) -> Str { if is_trying { " (trial)" } else { "" } }
+pub fn trial_note(is_trying: Bool) -> Str {
+  if is_trying { " (trial)" } else { "" }
+}
 
 // What's left to do, or else what's wrong.
 pub fn describe_standing(game: Game) -> Text {
