@@ -53,7 +53,8 @@ class Browser:
 
     def wait_for(self, label):
         """Returns the script that finds the control with this label, once it's drawn."""
-        control = f"document.querySelector('[aria-label=\"{label}\"]')"
+        control = ("[...document.querySelectorAll('button, [role=button]')]"
+                   f".find(it => (it.ariaLabel ?? it.textContent) == {json.dumps(label)})")
         for _ in range(200):
             reply = self.call("Runtime.evaluate", expression=f"{control} != null")
             if reply.get("result", {}).get("result", {}).get("value"):
@@ -93,3 +94,17 @@ with tempfile.TemporaryDirectory(ignore_cleanup_errors=True) as profile:
         browser.click("Previous match")
         browser.wait_for("Carmen: Condor, Lightning, Twister or Volcano")
         browser.wait_for("Condor beats Twister")
+
+        # The trial begins with the later of its two wrestlers, so their order has to be kept too.
+        for label in ["What if", "Marta: no move yet", "Cross out Twister", "Juana: no move yet, 2 wins",
+                      "Cross out Condor"]:
+            browser.click(label)
+        browser.wait_for("Juana: Puma, Lightning, Twister or Volcano, 2 wins (trial)")
+        time.sleep(3)
+
+    with Browser(profile, f"{page}?match=undercard-1") as browser:
+        browser.wait_for("Juana: Puma, Lightning, Twister or Volcano, 2 wins (trial)")
+        browser.click("Rule it out")
+        for label in ["Marta: Twister", "Juana: no move yet, 2 wins",
+                      "Carmen: Condor, Lightning, Twister or Volcano", "Condor beats Twister"]:
+            browser.wait_for(label)

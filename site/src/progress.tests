@@ -1,6 +1,9 @@
-import random
+import random { Rng }
 import test_tabs { BrowserTab, css, open_blank_tab, open_tab, wait }
-import ./playing { give, label_of, open_match, pick, press_anything, sheet_of, solve_by_hints }
+import ./chart { pairings }
+import ./playing {
+  give, label_of, open_match, pick, press_anything, question_of, sheet_of, solve_by_hints,
+}
 
 test "progress reads back as it was written" (progress: Progress) {
   expect json.decode<Progress>(json.encode(progress)) == progress
@@ -21,7 +24,7 @@ test "a save from the first version comes back" with test_tabs {
   expect tab.address() == "/?match=title_night-1" and tab.texts(css(".levels small")) == ["★1"]
   expect label_of(tab, 36) == "Paola: Puma, 0 wins"
   expect label_of(tab, 20) == "Noelia: Puma, Lightning, Twister or Volcano, 0 wins"
-  expect tab.is_visible("Condor beats Twister")
+  expect tab.is_visible("Condor beats Twister") and question_of(tab) is none
   tab.click("Warm-up ★1")
   expect tab.is_visible("No. 2")
   tab.click("Previous match")
@@ -101,4 +104,54 @@ test "whatever the player has done is in the storage that outlasts a crash" with
     for shown in [tab, survivor] { shown.visit("/?match={code}") }
     expect sheet_of(survivor) == sheet_of(tab)
   }
+}
+
+// Presses any key that writes, on any wrestler or entry of the largest ring.
+fn write_anything(tab: BrowserTab, edit rng: Rng) {
+  if rng.below(4) == 0 {
+    pairing = pairings[rng.below(pairings.size)]
+    return tab.press_in(css("#entry-{pairing.first.name}-{pairing.second.name}"), "enter")
+  }
+
+  keys = "1 2 3 4 5 q w e r t backspace".words().list()
+  tab.press_in(css("#wrestler-{rng.below(37)}"), keys[rng.below(keys.size)])
+}
+
+test "whatever two tabs write in a trial, it outlasts a crash, and Drop gives back its sheet"
+    with test_tabs {
+  set_time_limit(120s)
+  tabs = [open_match("title_night-3"), open_match("title_night-3")]
+  var rng = random.new(each(1..=2))
+  for _ in 0..20 { write_anything(tabs[0], edit rng) }
+  firm = sheet_of(tabs[0])
+  tabs[0].click("What if")
+  for step in 0..40 {
+    tab = tabs[rng.below(2)]
+    write_anything(tab, edit rng)
+    if step % 15 == 0 { tab.reload() }
+    wait(100ms)
+  }
+
+  survivor = after_a_crash(tabs[0])
+  expect sheet_of(survivor) != firm
+  for tab in tabs {
+    expect sheet_of(tab) == sheet_of(survivor) and question_of(tab) == question_of(survivor)
+  }
+
+  for tab in [survivor, tabs[1]] { tab.click("Drop") }
+  wait(100ms)
+  for tab in [survivor, tabs[0], tabs[1]] { expect sheet_of(tab) == firm }
+}
+
+test "a page from before trials, which drops them from the save, is left with the firm sheet"
+    with test_tabs {
+  tab = open_match("undercard-1")
+  give(tab, 4, "Puma")
+  firm = sheet_of(tab)
+  tab.click("What if")
+  give(tab, 8, "Twister")
+  save = tab.stored(:unsent, "progress") else panic("it's been saved")
+  tab.store(:unsent, "progress", save.replace(`"trials"`, `"unknown"`))
+  wait(1s)
+  expect sheet_of(tab) == firm and question_of(tab) is none
 }
