@@ -123,7 +123,7 @@ spec fn Game.differs_at_most_in_entry(self, before: Game, a: Move, b: Move) -> B
 }
 
 // Says which moves a wrestler may use. A named wrestler can't be changed.
-fn Game.mark(edit self, wrestler: Wrestler, moves: MoveSet) {
+pub fn Game.mark(edit self, wrestler: Wrestler, moves: MoveSet) {
   claim @is_marked(old self, wrestler, moves)
 
   if moves != no_moves and not @puzzle.is_named(wrestler) { @notes.moves[wrestler] = moves }

@@ -45,8 +45,15 @@ pub fn MoveSet.minus(self, move: Move) -> MoveSet {
   MoveSet { bits: @bits & ~bit(move) }
 }
 
+pub fn MoveSet.without(self, other: MoveSet) -> MoveSet {
+  claim every move: Move { result.has(move) == (@has(move) and not other.has(move)) }
+
+  MoveSet { bits: @bits & ~other.bits }
+}
+
 pub fn MoveSet.shared_with(self, other: MoveSet) -> MoveSet {
   claim every move: Move { result.has(move) == (@has(move) and other.has(move)) }
+  claim if @is_within(other) { result == self }
 
   MoveSet { bits: @bits & other.bits }
 }

@@ -61,6 +61,9 @@ pub fn Notes.joined_with(self, other: Notes) -> Notes {
     result.victims[Int(move)] == @victims[Int(move)].shared_with(other.victims[Int(move)])
   }
 
+  claim result.are_within(other)
+  claim if @are_within(other) { result == self }
+
   moves =
     List.filled_by(@moves.size, wrestler => @moves[wrestler].shared_with(other.moves[wrestler]))
   var victims = @victims

@@ -1,10 +1,13 @@
 // A player's work on one match, which may have a trial open.
 import json { Json }
+import ./chart { Pairing }
 import ./game { Game }
 import ./hints { Subject, subjects_in }
-import ./moves { MoveSet, all_moves }
+import ./moves { Move, MoveSet, all_moves, no_moves, within_each_other }
 import ./notes { Guess, Notes }
 import ./ring { Wrestler }
+
+part proofs/work
 
 // `firm` is the game as it stood when the trial began. `changed` has the wrestlers and entries that
 // now differ from it, beginning with the one that has differed longest without a break.
@@ -26,8 +29,11 @@ pub type Work { pub readonly game: Game, trial: Trial? }
 
 // Whether one of the puzzle's wrestlers or entries says something else in the two games.
 spec fn differs(game: Game, firm: Game, subject: Subject) -> Bool {
-  subjects_in(game.puzzle.ring).has(subject)
-    and any guess in subject.guesses() { game.notes.allow(guess) != firm.notes.allow(guess) }
+  match subject {
+    :wrestler(wrestler) => game.notes.moves.get(wrestler) != firm.notes.moves.get(wrestler)
+    :entry(Pairing { first, second }) => Int(first) < Int(second)
+      and game.notes.winner_of(first, second) != firm.notes.winner_of(first, second)
+  }
 }
 
 pub fn Work.new(take game: Game) -> Work {
@@ -64,7 +70,12 @@ pub fn Work.supposed(self) -> Subject? {
   claim (result is none) == (@game == @firm())
   claim if result is some(subject) { @is_trying(subject) }
 
-  (try @trial).changed.first()
+  trial = try @trial
+  prove if trial.changed.is_empty() { @game == trial.firm } by {
+    nothing_differs(@game, trial.firm)
+  }
+
+  trial.changed.first()
 }
 
 pub fn Work.start_trial(edit self) {
@@ -109,14 +120,31 @@ fn Trial.reaching(self, game: Game) -> Work {
   proved require game.puzzle == @firm.puzzle and game.notes.are_within(@firm.notes)
 
   if game.is_solved() { return Work(game) }
-  differing = subjects_in(game.puzzle.ring).filter(subject => {
-    subject.guesses().any(guess => game.notes.allow(guess) != @firm.notes.allow(guess))
-  })
+  Work { game, trial: Trial { firm: @firm, changed: in_order(differences(game, @firm), @changed) } }
+}
 
-  // Those that still differ keep their order, and any that are new go last.
-  changed = @changed.filter(subject => differing.has(subject))
-    + differing.filter(subject => not @changed.has(subject))
-  Work { game, trial: Trial { firm: @firm, changed } }
+// Those that differed before keep their order, and any that are new go last.
+fn in_order(differing: [Subject], before: [Subject]) -> List<Subject> {
+  claim every subject: Subject { result.has(subject) == differing.has(subject) }
+  claim if before.first() is some(oldest) and differing.has(oldest) { result.first() == oldest }
+  claim if (every subject: Subject { before.has(subject) == differing.has(subject) }) {
+    result == before
+  }
+
+  before.filter(subject => differing.has(subject))
+    + differing.filter(subject => not before.has(subject))
+}
+
+fn differences(game: Game, firm: Game) -> List<Subject> {
+  proved require game.puzzle == firm.puzzle
+  claim every subject: Subject { result.has(subject) == differs(game, firm, subject) }
+
+  (now, before) = (game.notes, firm.notes)
+  subjects_in(game.puzzle.ring).filter(subject => match subject {
+    :wrestler(wrestler) => now.moves[wrestler] != before.moves[wrestler]
+    :entry(Pairing { first, second }) =>
+      now.winner_of(first, second) != before.winner_of(first, second)
+  })
 }
 
 pub fn Work.keep_trial(edit self) {
@@ -133,28 +161,60 @@ pub fn Work.drop_trial(edit self) {
 
 // Drops the trial, and rules out what was supposed. This doesn't look at the answer.
 pub fn Work.rule_out_supposition(edit self) {
-  spec tried = old @game
-  spec firm = (old self).firm()
-  claim @game.puzzle == firm.puzzle
   claim if (old self).supposed() is some(subject) {
-    not @is_in_trial() and every guess: Guess {
-      if guess.suits(firm.puzzle.ring) {
-        @game.notes.allow(guess)
-          == (firm.notes.allow(guess)
-            and not (subject.guesses().has(guess) and tried.notes.allow(guess)))
-      }
-    }
+    not @is_in_trial() and is_ruled_out(@game, (old self).firm(), old @game, subject)
   } else {
     self == old self
   }
 
   subject = @supposed() else return
-  var game = copy @firm()
-  for guess in subject.guesses() {
-    if @game.notes.allow(guess) { game.rule_out(guess) }
+  self = Work(with_opposite(@firm(), @game, subject))
+}
+
+// Whether the game is the firm sheet, less just what was tried for the subject.
+spec fn is_ruled_out(game: Game, firm: Game, tried: Game, subject: Subject) -> Bool {
+  game.puzzle == firm.puzzle and every guess: Guess {
+    if guess.suits(firm.puzzle.ring) {
+      game.notes.allow(guess)
+        == (firm.notes.allow(guess)
+          and not (subject.guesses().has(guess) and tried.notes.allow(guess)))
+    }
+  }
+}
+
+fn with_opposite(firm: Game, tried: Game, subject: Subject) -> Game {
+  proved require tried.puzzle == firm.puzzle and tried.notes.are_within(firm.notes)
+  proved require differs(tried, firm, subject)
+  claim is_ruled_out(result, firm, tried, subject)
+
+  var game = copy firm
+  match subject {
+    :wrestler(wrestler) => {
+      left = firm.notes.moves[wrestler].without(tried.notes.moves[wrestler])
+      prove left != no_moves and not firm.puzzle.is_named(wrestler)
+      game.mark(wrestler, left)
+      prove game.notes.moves[wrestler] == left
+      prove every guess: Guess {
+        subject.guesses().has(guess) == (guess is :uses(user, _) and user == wrestler)
+      }
+    }
+    :entry(Pairing { first, second }) => {
+      prove firm.notes.may_beat(first, second) and firm.notes.may_beat(second, first)
+      prove tried.notes.may_beat(first, second) != tried.notes.may_beat(second, first)
+      prove not firm.puzzle.is_charted(first, second)
+      game.write_entry(
+        first,
+        second,
+        if tried.notes.may_beat(first, second) { second } else { first },
+      )
+      prove every guess: Guess {
+        subject.guesses().has(guess)
+          == (guess == :beats(first, second) or guess == :beats(second, first))
+      }
+    }
   }
 
-  self = Work(game)
+  game
 }
 
 // What's saved of a trial, beside its firm sheet. `notes` has all that's written.
