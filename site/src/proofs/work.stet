@@ -10,7 +10,6 @@ proof fn nothing_differs(game: Game, firm: Game) {
       and game.notes.moves[wrestler] == firm.notes.moves[wrestler]
   }
 
-  prove game.notes.moves == firm.notes.moves
   prove every a: Move {
     every b: Move { game.notes.may_beat(a, b) == firm.notes.may_beat(a, b) }
   } by {
