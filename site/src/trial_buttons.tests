@@ -1,9 +1,12 @@
 // Plays trials on the first undercard, where Juana is 1, Carmen is 4, Nina is 6 and Marta is 8.
 import test_tabs { BrowserTab, css, open_tab, wait }
 import ./chart { pairings }
+import ./levels { Billing }
 import ./playing {
-  cross_out, fill_chart, fill_ring, give, label_of, open_undercard, pick, question_of, sheet_of,
+  cross_out, fill_chart, fill_ring, give, label_of, open_match, open_undercard, pick, question_of,
+  sheet_of,
 }
+import ./setter { set_puzzle }
 
 with test_tabs
 
@@ -252,4 +255,25 @@ test "Start over ends a trial with two blank sheets without asking, as a step" {
   expect not tab.is_visible(css("dialog")) and question_of(tab) is none
   tab.click("Undo")
   expect question_of(tab) == invitation
+}
+
+test "the whole of the largest ring can be written in one trial, and is then kept" {
+  set_time_limit(120s)
+  puzzle = set_puzzle(Billing { level: :title_night, number: 9999 })
+  tab = open_match("title_night-9999")
+  tab.click("What if")
+  for wrestler, move in puzzle.answer.moves {
+    tab.press_in(css("#wrestler-{wrestler}"), "{Int(move) + 1}")
+  }
+
+  expect tab.count(css(".arena .trial-square")) == 27
+  for pairing in pairings {
+    presses = if puzzle.answer.chart.beats(pairing.first, pairing.second) { 1 } else { 2 }
+    for _ in 0..presses {
+      tab.press_in(css("#entry-{pairing.first.name}-{pairing.second.name}"), "enter")
+    }
+  }
+
+  expect tab.is_visible("Everyone in the ring!") and tab.is_visible("Title night ★1")
+  expect tab.count(css(".trial-square, .trial-tape")) == 0
 }
