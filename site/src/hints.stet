@@ -1,4 +1,4 @@
-// Finds the easiest next step from the player's own notes.
+// Finds the player's mistakes, or else the easiest next step from their own notes.
 import json { Json }
 import ./chart { Pairing, pairings }
 import ./clues { Answer, Clue }
@@ -141,6 +141,11 @@ fn is_mistaken(game: Game, subject: Subject) -> Bool {
 
   subject.guesses()
     .any(guess => guess.is_true_of(game.puzzle.answer) and not game.notes.allow(guess))
+}
+
+// A wrestler counts once, however many of her marks are wrong.
+pub fn count_mistakes(game: Game) -> Int {
+  subjects_in(game.puzzle.ring).count(subject => is_mistaken(game, subject))
 }
 
 // For each guess that a clue refutes, this gives the easiest such clue.

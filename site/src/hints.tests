@@ -1,4 +1,6 @@
+import random
 import ./levels { Billing, Level }
+import ./red_marks { write_at_random }
 import ./samples { small_puzzle }
 import ./setter { set_puzzle }
 
@@ -58,4 +60,40 @@ test "the easier levels open with a bout between two named wrestlers" {
   game = Game(set_puzzle(billing))
   :step(step) = next_hint(game) else panic("there's no step")
   expect step.effort(game) == 1
+}
+
+test "a wrestler or an entry is one mistake at most, and a blank or a right mark is none" {
+  var game = Game(small_puzzle())
+  expect count_mistakes(game) == 0
+  game.choose(3, :condor)
+  game.cross_out(6, :twister)
+  game.write_entry(:condor, :puma, :condor)
+  expect count_mistakes(game) == 0
+  game.choose(5, :puma)
+  expect count_mistakes(game) == 1
+  for move in [Move.puma, Move.volcano] { game.cross_out(6, move) }
+  expect count_mistakes(game) == 2
+  game.write_entry(:condor, :puma, :puma)
+  game.write_entry(:condor, :twister, :condor)
+  expect count_mistakes(game) == 4
+}
+
+test "on any sheet, the count is of the lost moves and the arrows that point the wrong way" {
+  set_time_limit(120s)
+  fresh = Game(set_puzzle(Billing { level: each(Level.all), number: 1 }))
+  answer = fresh.puzzle.answer
+  var rng = random.new(1)
+  for _ in 0..200 {
+    var game = copy fresh, mistakes = 0
+    write_at_random(edit game, edit rng)
+    for wrestler, move in answer.moves {
+      if not game.notes.moves[wrestler].list().has(move) { mistakes += 1 }
+    }
+
+    for move in Move.all {
+      mistakes += game.notes.sure_victims(move).count(victim => answer.chart.beats(victim, move))
+    }
+
+    expect count_mistakes(game) == mistakes
+  }
 }

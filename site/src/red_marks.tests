@@ -65,7 +65,7 @@ fn should_be_red(game: Game, clue: Clue) -> Bool {
 }
 
 // Sheets run from nearly blank to full, and from nearly right to all wrong.
-fn write_at_random(edit game: Game, edit rng: Rng) {
+pub fn write_at_random(edit game: Game, edit rng: Rng) {
   answer = copy game.puzzle.answer
   (blank_tenths, stray_tenths) = (3 * rng.below(4), 1 + 3 * rng.below(4))
   for wrestler, right in answer.moves {

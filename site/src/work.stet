@@ -2,7 +2,7 @@
 import json { Json }
 import ./chart { Pairing }
 import ./game { Game }
-import ./hints { Subject, subjects_in }
+import ./hints { Subject, count_mistakes, subjects_in }
 import ./moves { Move, MoveSet, all_moves, no_moves, within_each_other }
 import ./notes { Guess, Notes }
 import ./ring { Wrestler }
@@ -76,6 +76,14 @@ pub fn Work.supposed(self) -> Subject? {
   }
 
   trial.changed.first()
+}
+
+// In a trial, a count of mistakes would tell the player whether the guess is right.
+pub fn Work.can_be_checked(self) -> Bool { not @is_in_trial() and not @game.is_solved() }
+
+// All that Check tells the player.
+pub fn Work.mistake_count(self) -> Int? {
+  if @can_be_checked() { count_mistakes(@game) } else { none }
 }
 
 pub fn Work.start_trial(edit self) {

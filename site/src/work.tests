@@ -1,6 +1,7 @@
 import json
 import random
 import ./chart { Pairing, pairings }
+import ./hints { follow, next_hint }
 import ./moves { Move, all_moves, only }
 import ./samples { small_answer, small_puzzle }
 
@@ -221,4 +222,15 @@ test "any presses agree with a plain model of a trial" {
       expect work.is_trying(subject_at(cell)) == model.since.has(cell)
     }
   }
+}
+
+test "mistakes aren't counted until a trial has ended, nor once the ring is solved" {
+  var work = begun()
+  expect work.mistake_count() is none
+  work.change(it => it.choose(6, :twister))
+  expect work.mistake_count() is none
+  work.keep_trial()
+  expect work.mistake_count() == 1
+  while next_hint(work.game) is some(hint) { work.change(it => follow(edit it, hint)) }
+  expect work.mistake_count() is none
 }
