@@ -1,23 +1,32 @@
-// The hint that's showing. It comes in three presses: where to look, why, and then written in.
+// The help that's showing, which is a count of mistakes or a hint. A hint comes in three presses:
+// where to look, why, and then written in.
 import ./clues { Clue }
 import ./hints { next_hint }
 import ./ring { Wrestler }
 import ./session
 import ./work { Work }
 
-// Here the ring and the hint fit the screen together, by the styles in app.css.
+// Here the ring and the help fit the screen together, by the styles in app.css.
 const upright_phone = "(width < 40rem) and (height >= 40rem)"
 
-// A hint is about the work as it stood when it was asked for, so any change puts it away.
+type Help = hint | count
+
+// Help is about the work as it stood when it was asked for, so any change puts it away.
 var asked_about: Work? = none
+var asked_for = Help.hint
 pub var is_explained = false
 
-pub live hint = if @asked_about == session.work { next_hint(session.game) } else { none }
+// Each press of Check draws the count afresh, so that a screen reader says it again.
+pub var checks = 0
+
+live showing = if @asked_about == session.work { some(@asked_for) } else { none }
+pub live mistake_count = if @showing == :count { session.work.mistake_count() } else { none }
+pub live hint = if @showing == :hint { next_hint(session.game) } else { none }
 pub live subject = @hint?.subject()
 pub live clues = if @hint is some(:step(step)) { step.clues() } else { List<Clue>() }
 
-// Otherwise the hint would come back if the game came round to where it was.
-task forget_old_hint {
+// Otherwise the help would come back if the game came round to where it was.
+task forget_old_help {
   restart on session.work
 
   if @asked_about != session.work { put_away() }
@@ -27,7 +36,7 @@ pub fn go_on() {
   // A hint would tell the player whether the guess is right.
   if session.is_in_trial { return }
   match @hint {
-    none => (@asked_about, @is_explained) = (some(copy session.work), false)
+    none => ask_for(:hint)
     some(:step(_)) if not @is_explained => @is_explained = true
     some(shown) => {
       session.follow_hint(shown)
@@ -37,6 +46,21 @@ pub fn go_on() {
 
   // What's marked in pink has to be in view.
   if @subject is some(:entry(_)) { session.show_chart(true) }
+  bring_into_view()
+}
+
+pub fn check() {
+  if not session.work.can_be_checked() { return }
+  ask_for(:count)
+  @checks += 1
+  bring_into_view()
+}
+
+fn ask_for(help: Help) {
+  (@asked_about, @asked_for, @is_explained) = (some(copy session.work), help, false)
+}
+
+fn bring_into_view() {
   if Window.matches_media(upright_phone) { Window.scroll_into_view("arena") }
 }
 

@@ -12,6 +12,7 @@ pub type Action =
   | erase
   | undo
   | redo
+  | check
   | hint
   | start_trial
   | keep_trial
@@ -38,6 +39,7 @@ const other_commands: List<Command<Action>> = [
   Command { id: :step(:up), label: "Wrestler above", keys: "up" },
   Command { id: :step(:down), label: "Wrestler below", keys: "down" },
   Command { id: :erase, label: "Erase", keys: "backspace" },
+  Command { id: :check, label: "Check: count my mistakes", keys: "c" },
   Command { id: :hint, label: "Hint, and then more of it", keys: "h" },
   Command { id: :start_trial, label: "What if: start a trial", keys: "i" },
   Command { id: :keep_trial, label: "Keep the trial", keys: "k" },
@@ -61,6 +63,7 @@ pub fn press(event: KeyEvent) {
     :cross_out(move) => session.cross_out(move)
     :step(direction) => step(direction)
     :erase => session.erase()
+    :check => if not event.repeat { coach.check() }
     :hint => if not event.repeat { coach.go_on() }
     :start_trial => session.start_trial()
     :keep_trial => session.keep_trial()

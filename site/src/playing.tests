@@ -102,3 +102,6 @@ pub fn cross_out(tab: BrowserTab, wrestler: Int, move: Str) {
 
 // What the page asks, if a trial is open.
 pub fn question_of(tab: BrowserTab) -> Text? { tab.texts(css(".supposition")).first() }
+
+// What Check says, if that's on show. A screen reader says whatever appears in a status.
+pub fn count_of(tab: BrowserTab) -> Text? { tab.texts(css(`[role="status"] .count`)).first() }

@@ -2,6 +2,7 @@
 
 .bar { display: flex; flex-wrap: wrap; align-items: center; justify-content: space-between; gap: 0.3rem }
 .standing { color: var(--faint) }
+.count { color: var(--gold); font-weight: 700 }
 
 .ringside.in-trial { border-color: var(--trial); box-shadow: 0 0 0 1px var(--trial) }
 .ringside .supposition { min-height: 2.8em; margin-top: 0.5rem; color: var(--trial); font-size: 1rem; font-weight: 700 }

@@ -1,4 +1,4 @@
-// The card that says how the match stands, and gives hints.
+// The card that says how the match stands, counts mistakes and gives hints.
 import icons { Icon }
 import ./coach
 import ./explain { explanation, nudge }
@@ -6,7 +6,7 @@ import ./hints { Hint }
 import ./session
 import ./tools { Tool, Tools }
 import ./trial_buttons { TrialButtons }
-import ./words { describe_standing, describe_supposition }
+import ./words { describe_mistakes, describe_standing, describe_supposition }
 
 pub view Ringside() {
   <section class="panel ringside" class.in-trial={session.is_in_trial} aria-label="Ringside">
@@ -20,6 +20,9 @@ pub view Ringside() {
         <HintNote hint={hint}/>
       } else {
         <p class="standing">{describe_standing(session.game)}</p>
+      }
+      if coach.mistake_count is some(count) {
+        <p class="count" key={coach.checks}>{describe_mistakes(count)}</p>
       }
       if session.is_in_trial {
         <p class="supposition">{describe_supposition(session.work)}</p>

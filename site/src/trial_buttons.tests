@@ -203,8 +203,8 @@ test "in a trial, the page tells a right guess from a wrong one by nothing but i
     tab.store(:local, "muted", "true")
     tab.click("What if")
     give(tab, 4, move)
-    for _ in 0..3 { tab.press("h") }
-    expect tab.count(css(".hint, .marked, .broken, .winning, .losing, .golden")) == 0
+    for key in ["h", "h", "h", "c"] { tab.press(key) }
+    expect tab.count(css(".hint, .count, .marked, .broken, .winning, .losing, .golden")) == 0
     shown = tab.texts(css(".ringside, .arena .hat text, button:disabled"))
     tab.click("Rule it out")
     expect not label_of(tab, 4).contains(move) and tab.count(css("#wrestler-4 .pencil")) == 4

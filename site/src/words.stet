@@ -91,6 +91,11 @@ pub fn describe_standing(game: Game) -> Text {
   if left.is_empty() { "Solved!" } else { "{series(left, "and")} to go." }
 }
 
+pub fn describe_mistakes(count: Int) -> Text {
+  if count == 0 { return "No mistakes so far." }
+  "{count.with_noun("mistake", "mistakes")} so far."
+}
+
 pub fn describe_supposition(work: Work) -> Text {
   match work.supposed() {
     some(:wrestler(wrestler)) =>
