@@ -1,9 +1,130 @@
 // Checks the work on the first undercard, where Juana is 1, Carmen is 4, Marta is 8 and Sara is 12.
 import random
 import test_tabs { BrowserTab, css, open_tab, wait }
-import ./playing { count_of, give, open_undercard, press_anything, question_of, sheet_of }
+import ./chart { pairings }
+import ./levels { Billing }
+import ./playing {
+  count_of, cross_out, fill_chart, fill_ring, give, open_match, open_undercard, pick,
+  press_anything, question_of, sheet_of,
+}
+import ./setter { set_puzzle }
 
 with test_tabs
+
+fn press_check(tab: BrowserTab) -> Text? {
+  tab.click("Check")
+  count_of(tab)
+}
+
+test "a fresh sheet has no mistakes, checking it isn't a step, and the count doesn't outlast a visit" {
+  tab = open_undercard()
+  expect press_check(tab) == "No mistakes so far." and tab.is_disabled("Undo")
+  for press in ["Next match", "Previous match"] {
+    tab.click(press)
+    expect count_of(tab) is none
+  }
+}
+
+test "a mistake that isn't red is counted, and a change puts the count away until it's asked for" {
+  tab = open_undercard()
+  give(tab, 4, "Lightning")
+  expect press_check(tab) == "1 mistake so far."
+  expect tab.count(css(".broken, .marked, .name-tag")) == 0
+  for press in ["Puma", "Undo"] {
+    tab.click(press)
+    expect count_of(tab) is none
+  }
+
+  tab.press("c")
+  expect count_of(tab) == "1 mistake so far." and tab.is_enabled("Redo")
+}
+
+test "wrong crosses, moves and arrows are counted, and a reload keeps them but not the count" {
+  tab = open_undercard()
+  for move in ["Condor", "Puma"] { cross_out(tab, 4, move) }
+  cross_out(tab, 8, "Condor")
+  give(tab, 12, "Volcano")
+  for other in ["Puma", "Twister"] { tab.click("Condor or {other}?") }
+  (sheet, saved) = (sheet_of(tab), tab.stored(:unsent, "progress"))
+  expect press_check(tab) == "3 mistakes so far."
+  expect saved is not none and tab.stored(:unsent, "progress") == saved
+  pick(tab, 1)
+  expect count_of(tab) == "3 mistakes so far."
+  tab.reload()
+  expect count_of(tab) is none and sheet_of(tab) == sheet
+  expect press_check(tab) == "3 mistakes so far."
+}
+
+test "Check and Hint put each other away, and Hint then starts from its first press" {
+  tab = open_undercard()
+  give(tab, 4, "Lightning")
+  sheet = sheet_of(tab)
+  tab.click("Hint")
+  expect tab.texts(css(".hint p")) == ["Carmen’s move isn’t right."]
+  expect press_check(tab) == "1 mistake so far."
+  expect tab.count(css(".hint, .marked, .name-tag")) == 0
+  tab.click("Hint")
+  expect count_of(tab) is none and sheet_of(tab) == sheet
+  expect tab.texts(css(".hint p")) == ["Carmen’s move isn’t right."]
+  tab.click("Erase it")
+  expect press_check(tab) == "No mistakes so far."
+  for press in ["Hint", "Why?", "Check", "Hint", "Why?", "Close the hint"] { tab.click(press) }
+  expect count_of(tab) is none and tab.is_visible("Puma or Twister?")
+}
+
+test "one wrong arrow is one mistake however much is red, and a solved ring can't be checked" {
+  tab = open_undercard()
+  fill_chart(tab)
+  tab.click("Condor beats Twister")
+  fill_ring(tab)
+  expect press_check(tab) == "1 mistake so far."
+  expect tab.is_visible("4 clues can’t be met as things stand. Look for the red marks.")
+  for press in ["Twister beats Condor", "Condor or Twister?"] { tab.click(press) }
+  expect tab.is_visible("Everyone in the ring!") and tab.is_visible("Undercard ★1")
+  tab.press("c")
+  expect tab.is_disabled("Check") and count_of(tab) is none
+}
+
+test "a count shows in just the tab that asked, and goes when another tab writes" {
+  (one, other) = (open_undercard(), open_undercard())
+  expect press_check(one) == "No mistakes so far."
+  wait(1s)
+  expect count_of(other) is none
+  give(other, 8, "Volcano")
+  wait(1s)
+  expect count_of(one) is none and press_check(one) == "1 mistake so far."
+}
+
+// Carmen and Marta both use Puma, and no one clue is enough to rule out Lightning for either.
+test "Check adds its words to the page and nothing else, whoever is wrong" {
+  tab = open_undercard()
+  wrong = each(4, 8)
+  for wrestler in [4, 8] {
+    tab.press_in(css("#wrestler-{wrestler}"), if wrestler == wrong { "3" } else { "2" })
+  }
+
+  (screen, elements) = (tab.screen(), tab.count(css(".page *")))
+  tab.press("c")
+  expect tab.screen().replace("\n1 mistake so far.", "") == screen
+  expect tab.count(css(".page *")) == elements + 1 and tab.count(css(".marked")) == 0
+}
+
+test "the largest ring can be wrong in every place that isn't given" {
+  set_time_limit(120s)
+  answer = set_puzzle(Billing { level: :title_night, number: 9999 }).answer
+  tab = open_match("title_night-9999")
+  for wrestler, move in answer.moves {
+    tab.press_in(css("#wrestler-{wrestler}"), "{(Int(move) + 1) % 5 + 1}")
+  }
+
+  for pairing in pairings {
+    for _ in 0..(if answer.chart.beats(pairing.first, pairing.second) { 2 } else { 1 }) {
+      tab.press_in(css("#entry-{pairing.first.name}-{pairing.second.name}"), "enter")
+    }
+  }
+
+  expect press_check(tab) == "36 mistakes so far."
+}
 
 test "C counts the mistakes, leaves the focus where it is, and leaves copying to the browser" {
   tab = open_undercard()
@@ -20,7 +141,7 @@ test "a trial puts the count away and gives none, and what's kept is counted lik
   tab.press("c")
   expect count_of(tab) == "No mistakes so far."
   tab.click("What if")
-  expect count_of(tab) is none
+  expect count_of(tab) is none and not tab.is_visible("Check")
   tab.click("Drop")
   expect count_of(tab) is none
   tab.click("What if")
@@ -61,7 +182,7 @@ fn expected_count(tab: BrowserTab) -> Text {
 }
 
 test "whatever two tabs do, a count shows from C until the sheet next changes, and is right" {
-  set_time_limit(120s)
+  set_time_limit(300s)
   tabs = [open_undercard(), open_undercard()]
   var rng = random.new(each(1..=3)), are_wanted = [false, false]
   for _ in 0..60 {

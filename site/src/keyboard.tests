@@ -131,6 +131,7 @@ test "when a key starts or ends a trial, the focus moves only if its button has 
   set_time_limit(120s)
   (focused, next) = each(
     ("Hint", "Drop"),
+    ("Check", "Drop"),
     ("What if", "Drop"),
     ("Puma", "Drop"),
     ("Erase", "Drop"),

@@ -4,7 +4,7 @@ import test_tabs { BoundingBox, BrowserTab, css, open_blank_tab, wait }
 import ./chart { Pairing, pairings }
 import ./levels { Billing, Level }
 import ./moves { Move }
-import ./playing { award_stars, cross_out, label_of, question_of }
+import ./playing { award_stars, count_of, cross_out, label_of, question_of }
 import ./setter { set_puzzle }
 
 with test_tabs
@@ -304,6 +304,72 @@ test "at every size, the longest question fits with either card, and no square h
       Phone { tab, width, height }.expect_whole_trial()
     }
   }
+}
+
+// Every button and all of the words are whole on the screen, and none covers another.
+fn Phone.expect_whole_ringside(self) {
+  @expect_whole_ring()
+  card = @tab.bounding_box(css(".ringside"))
+  parts = @tab.bounding_boxes(css(".standing, .count, .hint .lines, .ringside button"))
+  expect @has_on_screen(card)
+  expect ["Check", "What if", css(hint_button)].all(button => parts.has(@tab.bounding_box(button)))
+  for box in parts {
+    expect is_inside(box, card) and parts.count(other => other.overlaps(box)) == 1
+  }
+
+  for box in @tab.bounding_boxes(css(".ringside button")) {
+    expect box.width >= 24.0 and box.height >= 24.0
+  }
+}
+
+test "mistakes are made and counted on the largest ring with every wrestler and button in view" {
+  set_time_limit(120s)
+  phone = open_phone("title_night-3", each(ticket_sizes))
+  for target in [css("#wrestler-0"), "Cross out Twister", "Puma or Volcano?", "Check"] {
+    phone.reach(target)
+    phone.expect_whole_ringside()
+  }
+
+  expect count_of(phone.tab) == "2 mistakes so far."
+}
+
+test "at every size, Check fits beside a hint, and its count under the longest standing" {
+  set_time_limit(600s)
+  tab = open_phone("title_night-3", (360, 640)).tab
+  award_stars(tab, 99)
+  if each(false, true) {
+    for press in ["Hint", "Why?"] { tab.click(press) }
+  } else {
+    for wrestler in 0..37 { tab.press_in(css("#wrestler-{wrestler}"), "1") }
+    tab.click("Check")
+    expect tab.has_text(css(".standing"), "can’t be met") and count_of(tab) is not none
+  }
+
+  if each(false, true) { tab.click(css(".ringside .switch")) }
+  for width in [360, 390, 430, 639] {
+    for height in [640, 667, 720, 799, 800, 860, 1100] {
+      tab.resize(width, height)
+      Phone { tab, width, height }.expect_whole_ringside()
+    }
+  }
+}
+
+test "Check leaves the card under the ring as it is, so that doesn't say where a mistake is" {
+  tab = open_phone("undercard-1", (360, 640)).tab
+  for press in ["Chart", "Condor or Puma?", "Moves", "Check"] { tab.click(press) }
+  expect count_of(tab) == "1 mistake so far." and tab.is_visible(css(".move-card"))
+  for press in ["Undo", css("#wrestler-4"), "Lightning", "Chart", "Check"] { tab.click(press) }
+  expect count_of(tab) == "1 mistake so far." and tab.is_visible(css(".chart-card"))
+}
+
+test "C brings the ring and the count back if the player has scrolled down the page" {
+  set_time_limit(120s)
+  phone = open_phone("title_night-3", (360, 640))
+  phone.tab.scroll_by(css("#arena"), 0.0, 2000.0)
+  wait(1s)
+  expect not phone.has_on_screen(phone.tab.bounding_box(css("#wrestler-0")))
+  phone.tab.press("c")
+  phone.expect_whole_ringside()
 }
 
 test "a laptop has both cards, and no switch" {

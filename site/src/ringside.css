@@ -1,8 +1,11 @@
-.ringside { grid-area: ringside }
+.ringside { grid-area: ringside; grid-template-columns: repeat(2, minmax(0, 1fr)); column-gap: 0.4rem }
+.bar, [role="status"] { grid-column: 1 / -1 }
 
 .bar { display: flex; flex-wrap: wrap; align-items: center; justify-content: space-between; gap: 0.3rem }
 .standing { color: var(--faint) }
 .count { color: var(--gold); font-weight: 700 }
+.check { background: var(--line); color: var(--cream) }
+.check:enabled:hover { filter: brightness(1.12) }
 
 .ringside.in-trial { border-color: var(--trial); box-shadow: 0 0 0 1px var(--trial) }
 .ringside .supposition { min-height: 2.8em; margin-top: 0.5rem; color: var(--trial); font-size: 1rem; font-weight: 700 }
@@ -23,6 +26,8 @@
 @media (width < 40rem) {
   .ringside {
     --endings-width: 7rem;
+    --check-width: 3.5rem;
+    --check-height: calc(var(--button-height) - 0.25rem);
     grid-template:
       "words words words words" minmax(0, 1fr)
       "tools switch trial hint" auto
@@ -33,9 +38,14 @@
 
   [role="status"] { grid-area: words; contain: inline-size }
   .bar { display: contents }
-  .bar > button { height: var(--button-height); min-height: 0; padding: 0 0.4rem; font-size: 0.875rem }
+  .bar > button, .check { height: var(--button-height); min-height: 0; padding: 0 0.4rem; font-size: 0.875rem }
   .bar > .primary { grid-area: hint; min-width: 5rem; margin-left: 0.25rem }
   .switch { display: inline-flex; grid-area: switch; width: 3.5rem; margin-inline: 0.25rem }
+
+  /* The bottom row is full, so Check stands beside the words, under a hint's closing button. */
+  .check { grid-area: words; place-self: end; width: var(--check-width); height: var(--check-height) }
+  .ringside:not(.in-trial) .standing, .ringside .count { margin-right: calc(var(--check-width) + 0.25rem) }
+  .hint > :global(button) { width: var(--check-width); max-height: calc(100% - var(--check-height)) }
 
   /* The question stands beside Keep and Drop, and takes the room that it needs from the standing. */
   .in-trial [role="status"] { display: grid; grid-template-rows: minmax(0, 1fr) auto }

@@ -28,6 +28,7 @@ pub view Ringside() {
         <p class="supposition">{describe_supposition(session.work)}</p>
       }
     </div>
+    if not session.is_in_trial { <CheckButton/> }
     <TrialButtons/>
   </section>
 }
@@ -43,6 +44,18 @@ view CardSwitch() {
     on.click={session.show_chart(not session.shows_chart)}
   >
     if not session.shows_chart { "Chart" } else if session.is_solved { "Result" } else { "Moves" }
+  </button>
+}
+
+view CheckButton() {
+  <button
+    class="check"
+    data-tip="Count my mistakes"
+    data-tip-keys="C"
+    disabled={session.is_solved}
+    on.click={coach.check()}
+  >
+    "Check"
   </button>
 }
 

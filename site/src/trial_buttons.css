@@ -1,4 +1,5 @@
 .trial-buttons { display: flex; gap: 0.4rem }
+.trial-buttons:has(.ending) { grid-column: 1 / -1 }
 button { flex: auto; white-space: nowrap }
 .ending { border-color: transparent; background: var(--trial); color: var(--ink); font-weight: 700 }
 .ending:enabled:hover { filter: brightness(1.12) }
@@ -9,7 +10,7 @@ button { flex: auto; white-space: nowrap }
   .trial-buttons:has(.ending) {
     display: grid;
     grid-template-columns: 1fr 1fr;
-    grid-row: words / trial;
+    grid-area: words / trial / trial / trial;
     place-self: end;
     gap: 0.25rem;
     width: var(--endings-width);
