@@ -28,6 +28,8 @@ pub view Arena() {
     <Venue is_cheering={session.is_solved} is_in_trial={session.is_in_trial}/>
     <g transform="scale({scale.to_fixed(3)})" style.--scale={scale} key={session.billing}>
       for wrestler in @ring.wrestlers() { <Contender wrestler={wrestler}/> }
+      // This name stays for the whole trial, so it mustn't cover a result.
+      if session.work.supposed() is some(:wrestler(wrestler)) { <NameTag wrestler={wrestler}/> }
       for bout in @ring.bouts() key (bout.first, bout.second) { <BoutMark bout={bout}/> }
       for wrestler in @ring.wrestlers() {
         if coach.marks_wrestler(wrestler) { <NameTag wrestler={wrestler}/> }

@@ -24,8 +24,9 @@
 .stance.losing { scale: 0.86; rotate: -22deg }
 .stance.winning { scale: 1.2; rotate: 8deg }
 
-.name-tag { pointer-events: none }
-.name-tag rect { fill: var(--marked); stroke: var(--ink); stroke-width: 0.8 }
+.name-tag { --belt: var(--marked); pointer-events: none }
+.name-tag.supposed { --belt: #fff }
+.name-tag rect { fill: var(--belt); stroke: var(--ink); stroke-width: 0.8 }
 .name-tag text { fill: var(--ink); font: 700 9.5px var(--font-sans); text-anchor: middle }
 
 /* A phone draws the arena at 0.37 pixels to a unit or more, so this type is over 10 pixels. It needs
@@ -34,14 +35,14 @@
   .name-tag rect { display: none }
   .name-tag text {
     font-size: calc(29px / var(--scale));
-    stroke: var(--marked);
+    stroke: var(--belt);
     stroke-width: 0.3em;
     stroke-linejoin: round;
     paint-order: stroke;
   }
 
   /* Her pencil marks line up under her name, which would hide the first and the last. */
-  .wrestler.marked :global(.pencil) { transform: translate(calc((var(--spot) - 2) * 19px), 23px) }
+  .wrestler:is(.marked, .supposed) :global(.pencil) { transform: translate(calc((var(--spot) - 2) * 19px), 23px) }
 }
 
 @keyframes glory {

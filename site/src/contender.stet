@@ -24,6 +24,7 @@ pub view Contender(wrestler: Wrestler) {
   <g
     class="wrestler"
     class.marked={coach.marks_wrestler(wrestler)}
+    class.supposed={is_supposed(wrestler)}
     id="wrestler-{wrestler}"
     transform="translate({spot(wrestler).text()})"
     role="button"
@@ -91,9 +92,11 @@ fn hat_state(wrestler: Wrestler) -> HatState {
   if tally.open == 0 and tally.won == wins { :met } else { :open }
 }
 
-// Hints speak of wrestlers by name, so those in a hint wear theirs as a belt.
+fn is_supposed(wrestler: Wrestler) -> Bool { session.work.supposed() == :wrestler(wrestler) }
+
+// A hint or a trial's question speaks of wrestlers by name, so they wear theirs as a belt.
 pub view NameTag(wrestler: Wrestler) {
-  <g class="name-tag" transform="translate({spot(wrestler).text()})" aria-hidden="true">
+  <g class="name-tag" class.supposed={is_supposed(wrestler)} transform="translate({spot(wrestler).text()})" aria-hidden="true">
     <rect x="-20" y="0" width="40" height="12" rx="6"/>
     <text y="9.2">{name_of(wrestler)}</text>
   </g>

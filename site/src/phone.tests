@@ -6,6 +6,7 @@ import ./levels { Billing, Level }
 import ./moves { Move }
 import ./playing { award_stars, count_of, cross_out, label_of, question_of }
 import ./setter { set_puzzle }
+import ./words { name_of }
 
 with test_tabs
 
@@ -226,12 +227,13 @@ test "the card under the ring follows the play, and its switch is red for a row 
   expect tab.is_visible("Cross out Puma") and not tab.is_visible(css(".switch.broken"))
 }
 
-test "a name hides none of her pencil marks" {
+test "a name hides none of her pencil marks, in a hint or in a trial" {
   set_time_limit(120s)
   tab = open_phone("title_night-3", (360, 640)).tab
   tab.click(css("#wrestler-0"))
   hers = set_puzzle(Billing { level: :title_night, number: 3 }).answer.moves[0]
-  for press in ["Cross out {hers.title}", "Hint"] { tab.click(press) }
+  cross = "Cross out {hers.title}"
+  for press in each([cross, "Hint"], ["What if", "{cross}"]) { tab.click(press) }
   name = tab.bounding_box(css(".name-tag"))
   marks = tab.bounding_boxes(css("#wrestler-0 .pencil"))
   expect marks.size == 4 and marks.all(mark => mark.y + mark.height / 2.0 > name.y + name.height)
@@ -303,6 +305,23 @@ test "at every size, the longest question fits with either card, and no square h
       tab.resize(width, height)
       Phone { tab, width, height }.expect_whole_trial()
     }
+  }
+}
+
+test "in a trial, any wrestler's name can be read, and covers no number and no result" {
+  set_time_limit(300s)
+  phone = open_phone("title_night-1", (360, 640))
+  phone.tab.click("What if")
+  puzzle = set_puzzle(Billing { level: :title_night, number: 1 })
+  for wrestler in puzzle.ring.wrestlers() {
+    if puzzle.is_named(wrestler) { continue }
+    phone.tab.press_in(css("#wrestler-{wrestler}"), "1")
+    expect phone.tab.texts(css(".name-tag")) == [name_of(wrestler)]
+    phone.expect_readable_names()
+
+    // What's drawn later lies on top.
+    expect phone.tab.count(css(".name-tag ~ .bout")) == phone.tab.count(css(".bout"))
+    phone.tab.press("backspace")
   }
 }
 

@@ -277,3 +277,28 @@ test "the whole of the largest ring can be written in one trial, and is then kep
   expect tab.is_visible("Everyone in the ring!") and tab.is_visible("Title night ★1")
   expect tab.count(css(".trial-square, .trial-tape")) == 0
 }
+
+test "the wrestler whom the page asks about wears her name, and nobody else does" {
+  tab = open_undercard()
+  names = css(".name-tag")
+  tab.click("What if")
+  expect tab.count(names) == 0
+  give(tab, 4, "Twister")
+  give(tab, 8, "Puma")
+  expect tab.texts(names) == ["Carmen"] and tab.count(css(".marked")) == 0
+  pick(tab, 4)
+  tab.click("Erase")
+  expect tab.texts(names) == ["Marta"]
+  expect tab.attribute(names, "transform") == tab.attribute(css("#wrestler-8"), "transform")
+  tab.click("Drop")
+  expect tab.count(names) == 0
+}
+
+test "nobody wears a name while the page asks about an arrow" {
+  tab = open_undercard()
+  for press in ["What if", css(condor_puma)] { tab.click(press) }
+  give(tab, 8, "Puma")
+  expect tab.count(css(".name-tag")) == 0
+  for _ in 0..2 { tab.click(css(condor_puma)) }
+  expect tab.texts(css(".name-tag")) == ["Marta"]
+}
