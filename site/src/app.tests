@@ -27,6 +27,18 @@ test "the help explains trials, and lists their keys" {
   }
 }
 
+test "the help explains Check, and lists its key" {
+  tab = open_undercard()
+  for press in ["How to play", "Keys"] { tab.click(press) }
+  for words in [
+    "Check counts your mistakes",
+    "no Hint or Check until",
+    "Check: count my mistakes",
+  ] {
+    expect tab.has_text(css("dialog"), words)
+  }
+}
+
 test "sound stays off once it's turned off" {
   tab = open_tab("/")
   tab.click("Turn sound off")

@@ -69,12 +69,20 @@ pub view HelpDialog(on.close) {
       "wrong."
     </p>
     <p>"A good start is an arrow between two colored skirts, since it belongs in the chart too."</p>
+    <h3>"Checking your work"</h3>
+    <p>
+      <b>"Check"</b>
+      " counts your mistakes so far, and doesn’t say where they are. A wrestler is one mistake if "
+      "you’ve given her another move or crossed out her own, and so is an arrow in the chart that "
+      "points the wrong way. Blanks aren’t mistakes. Checking costs no star, and the count goes when "
+      "you change anything."
+    </p>
     <h3>"Trying a guess"</h3>
     <p>
       "If you’re stuck, " <b>"What if"</b>
       " starts a trial. All that you’ve written so far is firm, and you can only add to it. "
       "What you add stands on a square, and the oldest of it is the guess that the page asks about. "
-      "There are no hints until the trial ends."
+      "If that’s a wrestler, she wears her name. There’s no Hint or Check until the trial ends."
     </p>
     <p>
       <b>"Keep"</b>
