@@ -96,7 +96,12 @@ fn is_supposed(wrestler: Wrestler) -> Bool { session.work.supposed() == :wrestle
 
 // A hint or a trial's question speaks of wrestlers by name, so they wear theirs as a belt.
 pub view NameTag(wrestler: Wrestler) {
-  <g class="name-tag" class.supposed={is_supposed(wrestler)} transform="translate({spot(wrestler).text()})" aria-hidden="true">
+  <g
+    class="name-tag"
+    class.supposed={is_supposed(wrestler)}
+    transform="translate({spot(wrestler).text()})"
+    aria-hidden="true"
+  >
     <rect x="-20" y="0" width="40" height="12" rx="6"/>
     <text y="9.2">{name_of(wrestler)}</text>
   </g>
