@@ -13,6 +13,9 @@ pub const pairings: List<Pairing> = Move.all.flat_map(first => {
   Move.all.filter(second => Int(first) < Int(second)).map(second => Pairing { first, second })
 })
 
+// None is listed twice, so none is counted twice.
+claim every pairing in pairings { pairings.count(other => other == pairing) == 1 }
+
 // `victims` has the moves that each move beats.
 pub type Chart { victims: [MoveSet; 5] }
   claim every move: Move { not @beats(move, move) }

@@ -143,9 +143,35 @@ fn is_mistaken(game: Game, subject: Subject) -> Bool {
     .any(guess => guess.is_true_of(game.puzzle.answer) and not game.notes.allow(guess))
 }
 
+spec fn points_the_wrong_way(game: Game, pairing: Pairing) -> Bool {
+  match game.notes.winner_of(pairing.first, pairing.second) {
+    none => false
+    some(winner) =>
+      (winner == pairing.first) != game.puzzle.answer.chart.beats(pairing.first, pairing.second)
+  }
+}
+
 // A wrestler counts once, however many of her marks are wrong.
 pub fn count_mistakes(game: Game) -> Int {
-  subjects_in(game.puzzle.ring).count(subject => is_mistaken(game, subject))
+  spec notes = game.notes
+  spec answer = game.puzzle.answer
+  claim result
+    == game.puzzle.ring.wrestlers().count(her => not notes.moves[her].has(answer.moves[her]))
+      + pairings.count(pairing => points_the_wrong_way(game, pairing))
+
+  // Nobody is told to go on with a sheet that can't be finished, or to look back over a true one.
+  claim (result == 0) == notes.admit(answer)
+
+  subjects = subjects_in(game.puzzle.ring)
+  count = subjects.count(subject => is_mistaken(game, subject))
+  proof mistakes_add_up(game, game.puzzle.ring.wrestlers())
+  prove if count == 0 { notes.admit(answer) } by { no_mistake_is_left_out(game, subjects) }
+  prove if notes.admit(answer) {
+    every subject in subjects { not is_wrong(game, subject) }
+  }
+
+  prove count == subjects.count(subject => is_wrong(game, subject))
+  count
 }
 
 // For each guess that a clue refutes, this gives the easiest such clue.

@@ -83,6 +83,9 @@ pub fn Work.can_be_checked(self) -> Bool { not @is_in_trial() and not @game.is_s
 
 // All that Check tells the player.
 pub fn Work.mistake_count(self) -> Int? {
+  claim (result is none) == (@is_in_trial() or @game.is_solved())
+  claim if result is some(count) { count == count_mistakes(@game) }
+
   if @can_be_checked() { count_mistakes(@game) } else { none }
 }
 

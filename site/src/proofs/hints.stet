@@ -46,6 +46,25 @@ proof fn no_mistake_is_left_out(game: Game, subjects: [Subject]) {
   }
 }
 
+proof fn mistakes_add_up(game: Game, wrestlers: [Wrestler]) {
+  require every her in wrestlers { her < game.notes.moves.size }
+
+  spec entries = pairings.map(pairing => Subject.entry(pairing))
+  spec others = wrestlers.map(wrestler => Subject.wrestler(wrestler))
+  claim (entries + others).count(subject => is_wrong(game, subject))
+    == wrestlers.count(her => not game.notes.moves[her].has(game.puzzle.answer.moves[her]))
+      + pairings.count(pairing => points_the_wrong_way(game, pairing))
+
+  prove every pairing: Pairing {
+    is_wrong(game, :entry(pairing)) == points_the_wrong_way(game, pairing)
+  }
+
+  prove entries.count(subject => is_wrong(game, subject))
+    == pairings.count(pairing => points_the_wrong_way(game, pairing))
+  prove others.count(subject => is_wrong(game, subject))
+    == wrestlers.count(her => not game.notes.moves[her].has(game.puzzle.answer.moves[her]))
+}
+
 proof fn only_the_end_has_no_step(game: Game, subjects: [Subject]) {
   require are_all_subjects(game.puzzle.ring, subjects) and game.notes.admit(game.puzzle.answer)
   require every subject in subjects { has_no_step(game, subject) }
