@@ -33,4 +33,4 @@ All of it was on the built site, in Chromium, with mouse, key and touch events.
 
 ### What's called proved
 
-One sentence said more than its claims: that nothing written in a trial brings back what the firm sheet rules out. They leave out a write that solves the ring. In a copy, I made `Work.write` take any solved sheet, even over a firm mistake, and work.stet was still proved. The committed code doesn't do that. README.md now names the gap.
+One sentence said more than its claims: that nothing written in a trial brings back what the firm sheet rules out. They leave out a write that solves the ring. In a copy, I made `Work.write` take any solved sheet, even over a firm mistake, and work.stet was still proved, and work.tests and trial_buttons.tests still passed. By my reading, the committed code keeps the rule. README.md now names the gap.
