@@ -155,3 +155,42 @@ test "a page from before trials, which drops them from the save, is left with th
   wait(1s)
   expect sheet_of(tab) == firm and question_of(tab) is none
 }
+
+// Makes one of the presses that write nothing on any match.
+fn look_around(tab: BrowserTab, edit rng: Rng) {
+  match rng.below(9) {
+    0 => tab.reload()
+    1 => tab.visit("/")
+    2 => tab.visit("/?match={Level.all[rng.below(4)].name}-{1 + rng.below(2)}")
+    3 => tab.click(css(".levels button:nth-child({1 + rng.below(4)})"))
+    4 => tab.click("Next match")
+    5 => for step in ["Next match", "Previous match"] { tab.click(step) }
+    6 => {
+      tab.click("Next match")
+      tab.back()
+    }
+    7 => pick(tab, rng.below(7))
+    else => for key in ["c", "h", "c"] { tab.press(key) }
+  }
+}
+
+// A tab that's loading may hold an old copy of the save, so any write of its own could erase work.
+test "until the player writes something, no tab writes the save, even to put back the same work"
+    with test_tabs {
+  set_time_limit(120s)
+  first = open_with(first_save)
+  first.click("Turn sound off")
+  first.click("What if")
+  give(first, 0, "Puma")
+
+  // The page would leave out the space, so that shows any write.
+  save = " " + (first.stored(:unsent, "progress") else panic("it's been saved"))
+  first.store(:unsent, "progress", save)
+  tabs = [first, open_match("undercard-1")]
+  var rng = random.new(each(1..=3))
+  for _ in 0..20 {
+    expect first.stored(:unsent, "progress") == save
+    look_around(tabs[rng.below(2)], edit rng)
+    wait(100ms)
+  }
+}
