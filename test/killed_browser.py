@@ -11,7 +11,7 @@ with new_profile() as profile:
         tab.wait_for("Condor beats Twister")
         time.sleep(3)
 
-    # Opening another match saves too, and that mustn't overwrite what's being brought back.
+    # Opening another match saves its bookmark, and that mustn't overwrite what's being brought back.
     with Browser(profile) as browser:
         tab = browser.open("undercard-2")
         tab.click("Previous match")

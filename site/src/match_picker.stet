@@ -27,7 +27,7 @@ view LevelButton(level: Level) {
   <button
     class="plain"
     aria-pressed={is_current}
-    on.click={if not is_current { session.go_to(session.progress.latest_at(level)) }}
+    on.click={if not is_current { session.go_to(session.bookmarks.latest_at(level)) }}
   >
     {level.title}
     if solved > 0 { " " <small>"★{solved}"</small> }

@@ -1,4 +1,4 @@
-// What the browser keeps between visits.
+// The work and the stars that the browser keeps between visits.
 import json { Json }
 import ./game { Game }
 import ./levels { Billing, Level }
@@ -7,8 +7,8 @@ import ./setter { set_puzzle }
 import ./work { SavedTrial, Work }
 
 pub type Progress {
-  // The match last opened at each level, with the latest at the end.
-  recent: List<Billing> = [],
+  // Older saves have the player's bookmarks here.
+  pub readonly recent: List<Billing> = [],
   // The firm notes on each match that has been begun, by its code.
   sheets: Map<Text, Notes> = Map(),
   // Open trials are kept apart, so that a page from before them never takes a guess as firm.
@@ -20,24 +20,6 @@ pub type Progress {
 pub Progress is Json
 
 pub fn Progress.new() -> Progress { Progress {} }
-
-pub fn Progress.latest(self) -> Billing { @recent.last() else @latest_at(:warm_up) }
-
-pub fn Progress.latest_at(self, level: Level) -> Billing {
-  @recent.first_where(billing => billing.level == level) else Billing { level, number: 1 }
-}
-
-pub fn Progress.visit(edit self, billing: Billing) {
-  claim @latest() == billing
-  claim every level: Level {
-    @latest_at(level) == if level == billing.level { billing } else { (old self).latest_at(level) }
-  }
-
-  claim identical(self, Progress { ..old self, recent: @recent })
-
-  @recent.retain(other => other.level != billing.level)
-  @recent.push(billing)
-}
 
 pub fn Progress.keep(edit self, billing: Billing, work: Work) {
   // Work on one match never wipes out the work on another, and a star is never lost.

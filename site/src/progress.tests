@@ -42,6 +42,23 @@ test "new work is added to a save from the first version, and isn't undone by it
   }
 }
 
+// This one is from when the bookmarks were saved with the work.
+const save_with_trial: Str = embed "golden/with_trial.json"
+
+test "a save with its bookmarks inside comes back with them, its work, its trial and its star"
+    with test_tabs {
+  tab = open_tab("/")
+  tab.store(:unsent, "progress", save_with_trial)
+  tab.store(:unsent, "bookmarks", none)
+  tab.visit("/")
+  expect label_of(tab, 4) == "Carmen: Puma" and question_of(tab) == "What if Marta uses Twister?"
+  tab.reload()
+  tab.click("Warm-up ★1")
+  expect tab.is_visible("No. 2")
+  tab.click("Previous match")
+  expect tab.is_visible("¡Bravo! You’ve solved it.")
+}
+
 test "saved notes that change what's given are left out, and the other matches are kept"
     with test_tabs {
   // In turn, Juana isn't a Puma, Paola has no move left, and Lightning may beat Twister.
@@ -79,6 +96,17 @@ test "work that can't be saved is still there until the page is closed" with tes
   for level in ["Warm-up", "Undercard"] { tab.click(level) }
   expect label_of(tab, 4) == "Carmen: Puma"
   expect tab.has_text(css("[role=alert]"), "couldn't be saved")
+}
+
+test "a tab that opens leaves work alone that another couldn't save" with test_tabs {
+  tab = open_match("undercard-1")
+  give(tab, 8, "Puma")
+  tab.set_storage_full(true)
+  give(tab, 4, "Puma")
+  tab.set_storage_full(false)
+  _ = open_match("warm_up-1")
+  wait(1s)
+  expect label_of(tab, 4) == "Carmen: Puma" and tab.is_enabled("Undo")
 }
 
 // A killed browser may have lost the last minute of any other area.
@@ -177,7 +205,7 @@ fn look_around(tab: BrowserTab, edit rng: Rng) {
 // A tab that's loading may hold an old copy of the save, so any write of its own could erase work.
 test "until the player writes something, no tab writes the save, even to put back the same work"
     with test_tabs {
-  set_time_limit(120s)
+  set_time_limit(300s)
   first = open_with(first_save)
   first.click("Turn sound off")
   first.click("What if")

@@ -3,6 +3,7 @@ import router
 import storage
 import extra/undo { History }
 import widgets/dialog
+import ./bookmarks { Bookmarks }
 import ./chart { Pairing }
 import ./finale
 import ./game { Game }
@@ -23,7 +24,14 @@ live saved =
 
 pub live progress = @saved.value
 
-pub var billing = addressed_billing() else @progress.latest()
+// A tab that's loading sees storage as it was when it began, which may lack another tab's work, or
+// what's being brought back after a crash. So what opening a match saves has a slot of its own.
+live saved_bookmarks =
+  storage.slot("bookmarks", Bookmarks { recent: @progress.recent }, area: :unsent)
+
+pub live bookmarks = @saved_bookmarks.value
+
+pub var billing = addressed_billing() else @bookmarks.latest()
 pub var work = @progress.work_on(@billing)
 pub var selected: Wrestler? = none
 
@@ -66,7 +74,7 @@ task follow_address {
     finale.stop()
   }
 
-  @saved.change(it => it.visit(wanted))
+  @saved_bookmarks.change(it => it.visit(wanted))
 }
 
 fn save() {

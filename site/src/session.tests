@@ -158,6 +158,7 @@ test "a tab on another match leaves this one alone" {
 test "the game can be played when what was saved is damaged, or nothing can be saved" {
   tab = open_undercard()
   for area in [TabStorageArea.local, :unsent] { tab.store(area, "progress", `{"recent": 7}`) }
+  tab.store(:unsent, "bookmarks", `{"recent": 7}`)
   tab.reload()
   tab.set_storage_full(true)
   give(tab, 4, "Puma")
