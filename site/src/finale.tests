@@ -1,7 +1,7 @@
 import test_tabs { BrowserTab, css, wait }
 import ./playing {
-  fill_chart, fill_ring, give, label_of, open_match, open_undercard, pick, solve_by_hints,
-  start_over,
+  cross_out, fill_chart, fill_ring, give, label_of, open_match, open_undercard, pick, sheet_of,
+  solve_by_hints, start_over,
 }
 
 with test_tabs
@@ -99,13 +99,54 @@ test "the page's hints solve a match at other levels too, and each match earns i
     == ["Warm-up ★2", "Undercard", "Main event ★1", "Title night"]
 }
 
-test "a solved ring that Undo has brought back can't be wiped by Redo" {
-  tab = open_undercard()
+fn is_solved(tab: BrowserTab) -> Bool { tab.count(css(".result-card")) == 1 }
+
+// Solves the first warm-up, begins it again with two crosses, and takes all three steps back.
+fn undo_a_replay() -> BrowserTab {
+  tab = open_match("warm_up-1")
   solve_by_hints(tab)
   start_over(tab)
+  for wrestler in [0, 1] { cross_out(tab, wrestler, "Condor") }
+  for _ in 0..3 { tab.click("Undo") }
+  expect is_solved(tab) and tab.is_disabled("Undo") and tab.is_enabled("Redo")
+  tab
+}
+
+const blank_ring = "3 wrestlers and 7 arrows of the chart to go."
+
+test "after one Undo too many, Redo brings a replay back a step at a time, without asking" {
+  tab = undo_a_replay()
+  for crosses in 0..=2 {
+    expect tab.texts(css(".levels small")) == ["★1"]
+    tab.click("Redo")
+    expect tab.count(css("dialog")) == 0 and tab.is_visible(blank_ring)
+    for wrestler in [0, 1] {
+      expect label_of(tab, wrestler).contains("Puma, Lightning, Twister or Volcano")
+        == (wrestler < crosses)
+    }
+  }
+
+  expect tab.is_disabled("Redo") and tab.texts(css(".levels small")) == ["★1"]
+}
+
+test "a solved ring that Undo has brought back takes no marks, and Start over gives up the replay" {
+  tab = undo_a_replay()
+  solved = sheet_of(tab)
+  tab.press_in(css("#wrestler-0"), "2")
+  tab.press_in(css("#entry-condor-puma"), "enter")
+  expect sheet_of(tab) == solved and tab.is_enabled("Redo")
+  for press in ["Start over", "Yes, start over"] { tab.click(press) }
+  expect tab.is_visible(blank_ring) and tab.is_disabled("Redo")
   tab.click("Undo")
-  tab.press("ctrl+shift+z")
-  expect hats(tab) == final_hats and tab.is_disabled("Redo")
+  expect sheet_of(tab) == solved
+}
+
+test "Redo in the middle of the wave ends it" {
+  tab = undo_a_replay()
+  for press in ["Watch again", "Redo"] { tab.click(press) }
+  wait(2s)
+  expect hats(tab) == "02212" and tab.count(css(".bout.given")) == 4
+  expect tab.count(css(".burst")) == 0
 }
 
 test "if another tab starts over in the middle of the wave, the clues are back at once" {
