@@ -1,7 +1,8 @@
 import random
 import test_tabs { TabStorageArea, css, open_tab, wait }
 import ./playing {
-  give, label_of, open_match, open_undercard, pick, sheet_of, solve_by_hints, start_over,
+  give, label_of, open_match, open_undercard, pick, question_of, sheet_of, solve_by_hints,
+  start_over,
 }
 
 with test_tabs
@@ -229,5 +230,40 @@ test "two tabs on two matches agree with a plain record of the work" {
       expect shown.is_disabled("Undo") == plain[i].earlier.is_empty()
       expect shown.is_disabled("Redo") == plain[i].undone.is_empty()
     }
+  }
+}
+
+// Undo stops at a solved ring, so these begin from one and often come back to it.
+test "whatever has been pressed, Redo takes again just the steps that Undo has taken back" {
+  set_time_limit(120s)
+  tab = open_match("warm_up-1")
+  solve_by_hints(tab)
+  var undone = List<(List<Text>, Text?)>(), rng = random.new(each(1..=4))
+  for _ in 0..60 {
+    before = (sheet_of(tab), question_of(tab))
+    keys = ["2", "q", "i", "k", "d", "o"]
+    press = rng.below(8)
+    match press {
+      0..=2 => tab.press("ctrl+z")
+      3 | 4 => tab.press("ctrl+shift+z")
+      5 => start_over(tab)
+      6 => tab.press_in(css("#wrestler-{rng.below(2)}"), keys[rng.below(keys.size)])
+      else => if rng.below(4) == 0 and question_of(tab) is none {
+        solve_by_hints(tab)
+      } else {
+        tab.press("i")
+      }
+    }
+
+    after = (sheet_of(tab), question_of(tab))
+    match press {
+      3 | 4 => expect after == (undone.pop() else before)
+      _ if after == before => {}
+      0..=2 => undone.push(before)
+      else => undone.clear()
+    }
+
+    expect tab.is_enabled("Redo") == not undone.is_empty()
+    expect tab.is_disabled("Undo") or not tab.is_visible("Solved!")
   }
 }
