@@ -119,7 +119,8 @@ test "after one Undo too many, Redo brings a replay back a step at a time, witho
   for crosses in 0..=2 {
     expect tab.texts(css(".levels small")) == ["★1"]
     tab.click("Redo")
-    expect tab.count(css("dialog")) == 0 and tab.is_visible(blank_ring)
+    expect tab.count(css("dialog")) == 0
+    if crosses == 0 { expect tab.is_visible(blank_ring) }
     for wrestler in [0, 1] {
       expect label_of(tab, wrestler).contains("Puma, Lightning, Twister or Volcano")
         == (wrestler < crosses)

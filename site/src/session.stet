@@ -45,7 +45,7 @@ pub live broken_clues = @game.broken_clues()
 pub live is_solved = @game.is_solved()
 pub live is_in_trial = @work.is_in_trial()
 pub live can_undo = @history.can_undo() and not @is_solved
-pub live can_redo = @history.can_redo() and not @is_solved
+pub live can_redo = @history.can_redo()
 
 pub live can_mark = not @is_solved
   and @selected is some(chosen)
@@ -181,5 +181,6 @@ pub fn redo_step() {
   if @can_redo {
     @history.redo(edit @work)
     save()
+    finale.stop()
   }
 }
