@@ -10,9 +10,9 @@ import ./words { name_of }
 
 with test_tabs
 
-data Phone { tab: BrowserTab, width: Int, height: Int }
+pub data Phone { tab: BrowserTab, width: Int, height: Int }
 
-fn open_phone(code: Str, size: (Int, Int)) -> Phone {
+pub fn open_phone(code: Str, size: (Int, Int)) -> Phone {
   // Buttons are larger on a touch screen.
   tab = open_blank_tab()
   tab.add_touch_screen()
@@ -22,19 +22,19 @@ fn open_phone(code: Str, size: (Int, Int)) -> Phone {
   Phone { tab, width: size.0, height: size.1 }
 }
 
-fn is_inside(inner: BoundingBox, outer: BoundingBox) -> Bool {
+pub fn is_inside(inner: BoundingBox, outer: BoundingBox) -> Bool {
   inner.x >= outer.x
     and inner.y >= outer.y
     and inner.x + inner.width <= outer.x + outer.width
     and inner.y + inner.height <= outer.y + outer.height
 }
 
-fn Phone.has_on_screen(self, box: BoundingBox) -> Bool {
+pub fn Phone.has_on_screen(self, box: BoundingBox) -> Bool {
   is_inside(box, BoundingBox { x: 0.0, y: 0.0, width: F64(@width), height: F64(@height) })
 }
 
 // Every wrestler is on the screen, with no card or button over her.
-fn Phone.expect_whole_ring(self) {
+pub fn Phone.expect_whole_ring(self) {
   wrestlers = @tab.bounding_boxes(css(".wrestler .halo"))
   covers = @tab.bounding_boxes(css("header, .panel, button"))
   expect wrestlers.size == @tab.count(css(".wrestler"))
@@ -43,7 +43,7 @@ fn Phone.expect_whole_ring(self) {
   }
 }
 
-fn Phone.press(self, target: Str) {
+pub fn Phone.press(self, target: Str) {
   expect @has_on_screen(@tab.bounding_box(target))
   @expect_whole_ring()
   @tab.click(target)
@@ -57,7 +57,7 @@ fn Phone.reach(self, target: Str) {
 }
 
 // The box round a line of type is about 1.15 times as high as the type's size.
-fn Phone.expect_readable_names(self) {
+pub fn Phone.expect_readable_names(self) {
   if @tab.count(css(".name-tag")) == 0 { return }
   numbers = @tab.bounding_boxes(css(".arena .hat text"))
   for name in @tab.bounding_boxes(css(".name-tag text")) { expect name.height >= 11.5 }
