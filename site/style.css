@@ -43,6 +43,10 @@ body {
 .panel p { margin: 0; font-size: 0.9rem; line-height: 1.4 }
 .panel hgroup p { color: var(--faint) }
 
+@media (width < 70rem) and (orientation: portrait) {
+  .panel { padding-block: 0.5rem }
+}
+
 @media (width < 40rem) {
   .panel { gap: 0.25rem; padding: 0.3rem 0.4rem; border-radius: 12px; box-shadow: none }
   .panel h2 { font-size: 0.95rem; line-height: 1.2 }

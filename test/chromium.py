@@ -70,7 +70,7 @@ class Browser:
         self.process.stdin.write(json.dumps(command).encode() + b"\0")
         self.process.stdin.flush()
         while True:
-            text = b""
+            text = bytearray()
             while (byte := self.process.stdout.read(1)) != b"\0":
                 if not byte:
                     sys.exit("Chromium has gone.")

@@ -64,15 +64,18 @@ main {
 
 @media (width < 70rem) and (orientation: portrait) {
   main {
+    /* The ring leaves room for the header above it, and for the moves and the words below. */
+    --stage-height: min(82vw, 56dvh, max(100dvh - 34.75rem, 20rem));
     grid-template:
       "stage stage" auto
       "moves chart" auto
       "ringside chart" auto
       "rules chart" 1fr
       / minmax(0, 1fr) minmax(0, 1fr);
+    row-gap: 0.5rem;
   }
 
-  .stage { position: static; height: min(82vw, 56dvh) }
+  .stage { position: static; height: var(--stage-height); margin-top: -0.75rem }
 }
 
 /* A phone has the ring, one card and the hint on its screen at once, and the legend below that. */

@@ -6,9 +6,6 @@ import ./ring { Wrestler }
 import ./session
 import ./work { Work }
 
-// Here the ring and the help fit the screen together, by the styles in app.css.
-const upright_phone = "(width < 40rem) and (height >= 40rem)"
-
 type Help = hint | count
 
 // Help is about the work as it stood when it was asked for, so any change puts it away.
@@ -56,12 +53,21 @@ pub fn check() {
   bring_into_view()
 }
 
+pub fn start_trial() {
+  session.start_trial()
+  bring_into_view()
+}
+
 fn ask_for(help: Help) {
   (@asked_about, @asked_for, @is_explained) = (some(copy session.work), help, false)
 }
 
+// An upright screen shows the ring too, where there's room for both. The words come last, so that
+// they win where there isn't. A solved ring has no words to give, and its wave is to be watched.
 fn bring_into_view() {
-  if Window.matches_media(upright_phone) { Window.scroll_into_view("arena") }
+  if session.is_solved { return }
+  if Window.matches_media("(orientation: portrait)") { Window.scroll_into_view("arena") }
+  for id in ["ringside", "words"] { Window.scroll_into_view(id) }
 }
 
 pub fn put_away() { @asked_about = none }

@@ -29,9 +29,10 @@
 .name-tag rect { fill: var(--belt); stroke: var(--ink); stroke-width: 0.8 }
 .name-tag text { fill: var(--ink); font: 700 9.5px var(--font-sans); text-anchor: middle }
 
-/* A phone draws the arena at 0.37 pixels to a unit or more, so this type is over 10 pixels. It needs
-   all the room between her hat and her emblem, so its outline takes the place of the belt. */
-@media (width < 40rem) {
+/* A phone or an upright tablet draws the arena at 0.37 pixels to a unit or more, so this type is over
+   10 pixels. It needs all the room between her hat and her emblem, so its outline takes the place of
+   the belt. */
+@media (width < 40rem), (width < 70rem) and (orientation: portrait) {
   .name-tag rect { display: none }
   .name-tag text {
     font-size: calc(29px / var(--scale));

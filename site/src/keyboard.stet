@@ -65,7 +65,7 @@ pub fn press(event: KeyEvent) {
     :erase => session.erase()
     :check => if not event.repeat { coach.check() }
     :hint => if not event.repeat { coach.go_on() }
-    :start_trial => session.start_trial()
+    :start_trial => coach.start_trial()
     :keep_trial => session.keep_trial()
     :drop_trial => session.drop_trial()
     :rule_out_supposition => session.rule_out_supposition()

@@ -16,11 +16,34 @@
   padding: 0.2rem 0 0.2rem 0.7rem;
   border-left: 3px solid var(--marked);
 }
-.lines { display: grid; flex: 1; gap: 0.45rem }
+
+/* A long hint scrolls, so that its card fits the screen. A pink glow shows that there's more. */
+.lines {
+  display: grid;
+  flex: 1;
+  align-content: start;
+  gap: 0.45rem;
+  max-height: max(4.75rem, 100dvh - var(--around-hint, 10.5rem));
+  overflow-y: auto;
+  background:
+    linear-gradient(var(--panel), var(--panel)) bottom / 100% 0.7rem no-repeat local,
+    linear-gradient(transparent, #ff8fdc80) bottom / 100% 0.6rem no-repeat;
+}
 .lines p:last-child { font-weight: 700 }
 
 .switch { display: none; background: var(--line); color: var(--cream) }
 .switch.broken { background: #c40f28; color: #fff; outline-color: #fff }
+
+/* The card is narrowest here, and the hint's button may take a row of its own. */
+@media (width >= 70rem) {
+  .ringside { --around-hint: 13.5rem }
+}
+
+/* An upright tablet has the ring, the moves and this card on its screen at once. */
+@media (40rem <= width < 70rem) and (orientation: portrait) {
+  .ringside { --around-hint: calc(var(--stage-height) + 30rem); row-gap: 0.3rem }
+  .ringside .supposition { margin-top: 0; font-size: 0.9rem }
+}
 
 /* The words take what room is left, and the buttons stay put along the bottom of the screen. */
 @media (width < 40rem) {
@@ -59,18 +82,7 @@
   }
 
   .hint { height: 100%; padding: 0 0 0 0.5rem }
-
-  /* A pink glow at the bottom shows that there's more to scroll to. */
-  .lines {
-    align-content: start;
-    gap: 0.1rem;
-    height: 100%;
-    overflow-y: auto;
-    overscroll-behavior: contain;
-    background:
-      linear-gradient(var(--panel), var(--panel)) bottom / 100% 0.7rem no-repeat local,
-      linear-gradient(transparent, #ff8fdc80) bottom / 100% 0.6rem no-repeat;
-  }
+  .lines { gap: 0.1rem; height: 100%; max-height: none; overscroll-behavior: contain }
 }
 
 /* What if takes the room of the hint's bulb. */

@@ -9,13 +9,18 @@ import ./trial_buttons { TrialButtons }
 import ./words { describe_mistakes, describe_standing, describe_supposition }
 
 pub view Ringside() {
-  <section class="panel ringside" class.in-trial={session.is_in_trial} aria-label="Ringside">
+  <section
+    id="ringside"
+    class="panel ringside"
+    class.in-trial={session.is_in_trial}
+    aria-label="Ringside"
+  >
     <div class="bar">
       <Tools/>
       <CardSwitch/>
       if not session.is_in_trial { <HintButton/> }
     </div>
-    <div role="status">
+    <div id="words" role="status">
       if coach.hint is some(hint) {
         <HintNote hint={hint}/>
       } else {
@@ -72,7 +77,8 @@ view HintButton() {
 
 view HintNote(hint: Hint) {
   <div class="hint">
-    <div class="lines">
+    // The reasons begin at their top, however far the first words were scrolled.
+    <div class="lines" key={coach.is_explained}>
       if coach.is_explained and hint is :step(step) {
         for i, line in explanation(session.game, step) key i { <p>{line}</p> }
       } else {

@@ -1,4 +1,5 @@
 // The button that starts a trial, or else the three that end it.
+import ./coach
 import ./keyboard
 import ./session
 
@@ -33,7 +34,7 @@ pub view TrialButtons() {
         data-tip-keys="I"
         disabled={session.is_solved}
         on.click={
-          session.start_trial()
+          coach.start_trial()
           keyboard.keep_place()
         }
       >
