@@ -80,7 +80,8 @@ class Browser:
 
     def open(self, match, background=False):
         """Opens a match in a new tab, and doesn't wait for it to load."""
-        target = self.call("Target.createTarget", url=f"{PAGE}?match={match}", background=background)
+        url = f"{PAGE}?match={match}"
+        target = self.call("Target.createTarget", url=url, background=background)
         return Tab(self, self.call("Target.attachToTarget", flatten=True, **target))
 
 
@@ -124,6 +125,21 @@ class Tab:
         for key in keys:
             for kind in ["keyDown", "keyUp"]:
                 self.call("Input.dispatchKeyEvent", type=kind, key=key)
+
+    def set_screen(self, width, height, font=16, has_touch=True):
+        self.call("Emulation.setDeviceMetricsOverride", width=width, height=height,
+                  deviceScaleFactor=1, mobile=has_touch)
+        self.call("Emulation.setTouchEmulationEnabled", enabled=has_touch)
+        self.call("Page.setFontSizes", fontSizes={"standard": font})
+        self.wait_until(f"innerWidth == {width} && innerHeight == {height}"
+                        f" && getComputedStyle(document.documentElement).fontSize == '{font}px'",
+                        "The screen doesn't change.")
+
+    def boxes(self, selector):
+        """Where each element that's drawn is, as left, top, right and bottom."""
+        return self.run(f"[...document.querySelectorAll({json.dumps(selector)})]"
+                        ".filter(it => it.checkVisibility()).map(it => it.getBoundingClientRect())"
+                        ".map(box => [box.left, box.top, box.right, box.bottom])")
 
     def reload(self):
         self.run("window.isOld = true")
