@@ -36,8 +36,8 @@ def is_inside(inner, outer):
 SPILLING = """[...document.querySelectorAll('html, button, .panel, .levels, dialog')]
     .filter(it => it.scrollWidth > it.clientWidth + 1).map(it => it.textContent.slice(0, 40))"""
 
-SCREENS = [(320, 568), (360, 640), (360, 740), (390, 800), (412, 915), (480, 800), (540, 720),
-           (640, 360), (844, 390), (768, 1024), (820, 1100)]
+SCREENS = [(320, 568), (344, 882), (360, 640), (360, 740), (390, 800), (412, 915), (540, 720),
+           (640, 360), (844, 390), (768, 1024), (820, 1100), (960, 1024)]
 
 
 def on_every_screen(tab, ask=None, buttons="button"):
@@ -48,7 +48,7 @@ def on_every_screen(tab, ask=None, buttons="button"):
             try:
                 expect_room_for_buttons(tab, buttons)
                 assert not (spilling := tab.run(SPILLING)), f"These spill: {spilling}"
-                for left, top, right, bottom in tab.boxes(f"{buttons}, [role=button]"):
+                for left, top, right, bottom in tab.boxes(f"{buttons}, .wrestler .halo, .entry .reach"):
                     assert 0 <= left and right <= width, "A button is off the side."
                     assert min(right - left, bottom - top) >= 24, "A drawn button is too small."
                 if ask:

@@ -65,7 +65,7 @@ main {
 @media (width < 70rem) and (orientation: portrait) {
   main {
     /* The ring leaves room for the header above it, and for the moves and the words below. */
-    --stage-height: min(82vw, 56dvh, max(100dvh - 34.75rem, 20rem));
+    --stage-height: min(82vw, 56dvh, max(100dvh - 34.75rem, 320px));
     grid-template:
       "stage stage" auto
       "moves chart" auto
@@ -108,4 +108,13 @@ main {
 @media (width < 40rem) and (height >= 50rem) {
   .page { --button-height: 2.5rem }
   .stage { height: min(46svh, 94vw); margin-block: 0 }
+}
+
+/* All that needs 22.5rem of width, which a larger font may not leave, so the page grows downward
+   instead. These ranges take in every such phone from 320 pixels wide, and none that has the usual
+   font of 16 pixels. The cards' styles repeat them. */
+@media (360px <= width < 22.5rem), (340px <= width < 21.2rem), (width < 20rem) {
+  .page { height: auto; min-height: 100svh }
+  main { grid-template-rows: auto auto 1fr }
+  .stage { height: 88vw; margin-block: 0 }
 }

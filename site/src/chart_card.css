@@ -54,3 +54,17 @@ li.broken .pip { width: 1.25rem }
 @media (width < 40rem) and (height >= 50rem) {
   hgroup p { display: block }
 }
+
+/* A phone with a larger font, as in app.css. The rows go under the star if they would crowd it. */
+@media (360px <= width < 22.5rem), (340px <= width < 21.2rem), (width < 20rem) {
+  .chart-card { grid-template-columns: minmax(164px, 1fr) minmax(0, 1fr) }
+  .star { height: auto }
+  .pip, li.broken .pip { width: 16px; height: 16px }
+  .verb, li.broken .verb { flex: auto; white-space: normal }
+
+  @media (width < 17.5rem), (width < 360px) {
+    .chart-card { grid-template: "title" "star" "rows" / minmax(0, 1fr) }
+    .star { max-width: 60vw }
+    .pip, li.broken .pip { width: 1rem; height: 1rem }
+  }
+}

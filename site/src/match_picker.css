@@ -40,3 +40,9 @@
   .levels button { height: 1.8rem; padding: 0 0.3rem; font-size: 0.8rem; line-height: 1.1 }
   .number { order: 0; font-size: 0.875rem }
 }
+
+/* A phone with a larger font, as in app.css. */
+@media (360px <= width < 22.5rem), (340px <= width < 21.2rem), (width < 20rem) {
+  .levels { display: grid; grid-template-columns: 1fr 1fr; border-radius: 1rem }
+  .number { order: 3; margin-inline: auto }
+}

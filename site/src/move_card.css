@@ -36,6 +36,10 @@
   .victim { width: 0.9rem; height: 0.9rem }
 }
 
+@media (40rem <= width < 70rem) and (orientation: portrait) {
+  .column .choose { font-size: min(0.68rem, 1.5vw) }
+}
+
 @media (width < 40rem) {
   .move-card { grid-area: card }
   hgroup { display: block; min-height: 2.4rem; font-size: 0.82rem; line-height: 1.25 }
@@ -49,4 +53,13 @@
   .column .choose { gap: 3px; padding: 7px 0 5px }
   .medal { width: 2.4rem; height: 2.4rem }
   .column .cross { height: 2.5rem }
+}
+
+/* A phone with a larger font, as in app.css. The five moves still share one row. */
+@media (360px <= width < 22.5rem), (340px <= width < 21.2rem), (width < 20rem) {
+  .moves { gap: 2px }
+  .column .choose { font-size: min(0.68rem, 3.5vw) }
+  .medal { width: 11vw; height: 11vw }
+  .victims { font-size: 2.7vw }
+  .victim { width: 4vw; height: 4vw }
 }

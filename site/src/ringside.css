@@ -93,3 +93,15 @@
 @media (width < 22.5rem) {
   .bar > .primary { min-width: 0 }
 }
+
+/* A phone with a larger font, as in app.css. The words take the whole width, and the buttons wrap. */
+@media (360px <= width < 22.5rem), (340px <= width < 21.2rem), (width < 20rem) {
+  .ringside { display: flex; flex-wrap: wrap; align-content: end; gap: 0.25rem }
+  [role="status"] { flex: 100%; order: -1; min-height: 4.4rem }
+  .ringside:not(.in-trial) .standing, .ringside .count, .ringside .supposition { margin-right: 0 }
+  .hint { height: 4.4rem }
+  .hint > :global(button) { flex: none; width: 1.5rem; max-height: none }
+  .switch { margin: 0 }
+  .check { height: var(--button-height) }
+  .bar > .primary { flex: 1 0 5.25rem; order: 1; margin: 0 }
+}

@@ -19,3 +19,8 @@ button { flex: auto; white-space: nowrap }
   .ending:last-child { grid-column: 1 / -1 }
   button { height: var(--button-height); min-height: 0; padding: 0 0.4rem; font-size: 0.875rem }
 }
+
+/* A phone with a larger font, as in app.css, gives the endings a row of their own. */
+@media (360px <= width < 22.5rem), (340px <= width < 21.2rem), (width < 20rem) {
+  .trial-buttons:has(.ending) { display: flex; flex-wrap: wrap; width: 100% }
+}
