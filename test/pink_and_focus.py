@@ -42,3 +42,24 @@ with new_browser() as browser:
     focus(tab, entry)
     pink, gold = count_pixels(tab, entry, PINK, GOLD)
     assert pink == 0 and gold > RING, f"There are {pink} pink pixels, and {gold} gold."
+
+    # Whatever a hint marks keeps its pink under the focus, and the focus shows as well.
+    tab = browser.open("undercard-1")
+    tab.set_screen(1280, 800, has_touch=False)
+    tab.wait_for("Hint")
+    tried = set()
+    while not tab.boxes(".result-card"):
+        marked = tab.run("[...document.querySelectorAll('.marked[tabindex]')].map(it => '#' + it.id)")
+        for button in sorted(set(marked) - tried):
+            color = GOLD if button.startswith("#entry") else WHITE
+            tab.run("document.activeElement.blur()")
+            pink, unfocused = count_pixels(tab, f"{button} :is(.reach, .halo)", PINK, color)
+            focus(tab, button)
+            left, focused = count_pixels(tab, f"{button} :is(.reach, .halo)", PINK, color)
+            assert pink > RING and left > 0.9 * pink, f"The focus hides the pink on {button}."
+            assert focused > unfocused + RING, f"The pink hides the focus on {button}."
+            tried.add(button)
+        tab.press("h")
+
+    # That's each entry that isn't given, and most of the wrestlers.
+    assert sum(button.startswith("#entry") for button in tried) == 8 and len(tried) > 20
