@@ -17,7 +17,8 @@
 .entry.given .disk { stroke: var(--cream); stroke-width: 3.5 }
 .entry:hover:not([aria-disabled="true"]) .reach { fill: #ffffff30 }
 .entry.marked .reach { stroke: var(--marked); stroke-width: 5 }
-.entry:focus-visible .reach { stroke: var(--gold); stroke-width: 3 }
+.focus-ring { display: none; fill: none; stroke: var(--gold); stroke-width: 3; pointer-events: none }
+.entry:focus-visible .focus-ring { display: inline }
 
 ul { display: grid; gap: 2px; margin: 0; padding: 0; list-style: none }
 li { display: flex; align-items: center; gap: 0.35rem; margin: 0; padding: 3px 5px; border-radius: 8px; font-size: 0.9rem }

@@ -66,13 +66,14 @@ view Entry(pairing: Pairing) {
   (from, to) = ends_of(pairing)
   is_given = session.game.puzzle.is_charted(pairing.first, pairing.second)
   is_trying = session.work.is_trying(:entry(pairing))
+  is_marked = coach.subject == :entry(pairing)
   label = "{describe_entry(session.game, pairing)}{trial_note(is_trying)}"
 
   <g
     class="entry move-{winner?.name else "unknown"}"
     class.filled={winner is not none}
     class.given={is_given}
-    class.marked={coach.subject == :entry(pairing)}
+    class.marked={is_marked}
     id="entry-{pairing.first.name}-{pairing.second.name}"
     transform="translate({from.toward(to, 0.5).text()})"
     role="button"
@@ -87,6 +88,8 @@ view Entry(pairing: Pairing) {
       <rect class="trial-square" x="-15" y="-15" width="30" height="30" rx="2"/>
     }
     <circle class="reach" r="21"/>
+    // The focus goes outside a hint's pink, so that both show.
+    <circle class="focus-ring" r={if is_marked { 25.0 } else { 21.0 }}/>
     <circle class="disk" r={if is_trying { 12.5 } else { 15.0 }}/>
     if winner is none {
       <text y="6">"?"</text>
