@@ -27,7 +27,7 @@
   overflow-y: auto;
   background:
     linear-gradient(var(--panel), var(--panel)) bottom / 100% 0.7rem no-repeat local,
-    linear-gradient(transparent, #ff8fdc80) bottom / 100% 0.6rem no-repeat;
+    linear-gradient(transparent, #ff8fdc80) left 0 bottom 1px / 100% 0.6rem no-repeat;
 }
 .lines p:last-child { font-weight: 700 }
 
