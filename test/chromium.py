@@ -126,6 +126,14 @@ class Tab:
             for kind in ["keyDown", "keyUp"]:
                 self.call("Input.dispatchKeyEvent", type=kind, key=key)
 
+    def is_solved(self):
+        return self.run("document.querySelector('.result-card') != null")
+
+    def solve_by_hints(self):
+        self.wait_for("Hint")
+        while not self.is_solved():
+            self.press("h")
+
     def set_screen(self, width, height, font=16, has_touch=True):
         self.call("Emulation.setDeviceMetricsOverride", width=width, height=height,
                   deviceScaleFactor=1, mobile=has_touch)

@@ -85,9 +85,7 @@ for font in [20, 24]:
 
 with new_browser() as browser:
     tab = browser.open("warm_up-1")
-    tab.wait_for("Hint")
-    while not tab.boxes(".result-card"):
-        tab.press("h")
+    tab.solve_by_hints()
     tab.click("Skip to the end")
     on_every_screen(tab)
     tab.click("Start over")

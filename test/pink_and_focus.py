@@ -48,7 +48,7 @@ with new_browser() as browser:
     tab.set_screen(1280, 800, has_touch=False)
     tab.wait_for("Hint")
     tried = set()
-    while not tab.boxes(".result-card"):
+    while not tab.is_solved():
         marked = tab.run("[...document.querySelectorAll('.marked[tabindex]')].map(it => '#' + it.id)")
         for button in sorted(set(marked) - tried):
             color = GOLD if button.startswith("#entry") else WHITE

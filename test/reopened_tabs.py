@@ -3,7 +3,7 @@
 import shutil
 import time
 
-from chromium import Browser, control, new_profile
+from chromium import Browser, new_profile
 
 
 def expect_work(tabs):
@@ -16,9 +16,7 @@ def expect_work(tabs):
 with new_profile() as crashed:
     with Browser(crashed) as browser:
         tab = browser.open("warm_up-1")
-        tab.wait_for("Hint")
-        while not tab.run(f"{control('Hint')}?.disabled"):
-            tab.press("h")
+        tab.solve_by_hints()
         tab.click("Undercard", "Carmen: no move yet", "Puma", "What if", "Marta: no move yet",
                   "Twister")
         time.sleep(3)

@@ -1,5 +1,7 @@
 import test_tabs { css, open_tab, wait }
-import ./playing { award_stars, give, label_of, open_match, open_undercard, pick, solve_by_hints }
+import ./playing {
+  award_stars, give, is_wave_over, label_of, open_match, open_undercard, pick, solve_by_hints,
+}
 
 with test_tabs
 
@@ -53,7 +55,7 @@ test "a ring can be solved and celebrated with the sound on" {
   give(tab, 1, "Condor")
   solve_by_hints(tab)
   wait(6s)
-  expect tab.is_visible("¡Bravo! You’ve solved it.")
+  expect is_wave_over(tab)
 }
 
 test "random presses never break the page" {

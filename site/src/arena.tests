@@ -1,5 +1,5 @@
 import test_tabs { BrowserTab, css }
-import ./playing { fill_chart, fill_ring, give, open_undercard }
+import ./playing { entry, fill_chart, fill_ring, give, is_solved, open_undercard }
 import ./shapes { arrow, equals_sign }
 import ./words { name_of }
 
@@ -62,7 +62,7 @@ test "one backward arrow turns two rows red, and leaves the right hats green" {
   fill_chart(tab)
   expect tab.is_visible("Twister beats Lightning")
   expect red_rows_and_hats(tab) == ["Lightning", "Twister"] and tab.count(css(".bout.broken")) == 0
-  expect tab.count(css(".hat.met")) == 13 and tab.count(css(".result-card")) == 0
+  expect tab.count(css(".hat.met")) == 13 and not is_solved(tab)
 }
 
 test "under a red row, a hat is red only once the arrows put her number out of reach" {
@@ -78,7 +78,7 @@ test "under a red row, a hat is red only once the arrows put her number out of r
 test "a backward arrow that gives a wrestler an extra win turns just her hat red" {
   tab = open_undercard()
   fill_ring(tab)
-  for _ in 0..2 { tab.click(css("#entry-condor-puma")) }
+  for _ in 0..2 { tab.click(entry(:condor, :puma)) }
   fill_chart(tab)
   expect tab.is_visible("Condor beats Puma")
   expect red_rows_and_hats(tab) == ["Condor", "Puma", "Leonor"]

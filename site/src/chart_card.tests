@@ -1,11 +1,13 @@
 import test_tabs { BrowserTab, css }
-import ./playing { open_undercard }
+import ./playing { entry, entry_id, open_undercard }
 
 with test_tabs
 
 fn rows(tab: BrowserTab) -> List<Text> { tab.texts(css(".chart-card li")) }
 
-fn entry(tab: BrowserTab, id: Str) -> Text? { tab.attribute(css("#entry-{id}"), "aria-label") }
+fn arrow_of(tab: BrowserTab, first: Move, second: Move) -> Text? {
+  tab.attribute(entry(first, second), "aria-label")
+}
 
 test "the chart begins mostly blank" {
   tab = open_undercard()
@@ -21,7 +23,7 @@ test "the chart begins mostly blank" {
 
 test "an entry goes one way, then the other, and then blank, and its arrow points at the loser" {
   tab = open_undercard()
-  pointer = css("#entry-lightning-twister path")
+  pointer = css("#{entry_id(:lightning, :twister)} path")
 
   // Lightning is at the bottom right, and Twister is at the bottom left.
   tab.click("Lightning or Twister?")
@@ -30,8 +32,8 @@ test "an entry goes one way, then the other, and then blank, and its arrow point
   tab.click("Lightning beats Twister")
   expect tab.attribute(pointer, "transform") == "rotate(0) scale(1.3)"
   expect rows(tab)[2..4] == ["Lightning beats", "Twister beats Lightning Volcano"]
-  tab.press_in(css("#entry-lightning-twister"), "enter")
-  expect entry(tab, "lightning-twister") == "Lightning or Twister?"
+  tab.press_in(entry(:lightning, :twister), "enter")
+  expect arrow_of(tab, :lightning, :twister) == "Lightning or Twister?"
 }
 
 test "a key that's held down turns an entry once" {
@@ -39,13 +41,13 @@ test "a key that's held down turns an entry once" {
   tab.focus("Condor or Puma?")
   tab.key_down("space")
   tab.key_repeat("space")
-  expect entry(tab, "condor-puma") == "Condor beats Puma"
+  expect arrow_of(tab, :condor, :puma) == "Condor beats Puma"
 }
 
 test "a given entry can't be turned" {
   tab = open_undercard()
-  tab.press_in(css("#entry-twister-volcano"), "enter")
-  expect entry(tab, "twister-volcano") == "Twister beats Volcano (given)"
+  tab.press_in(entry(:twister, :volcano), "enter")
+  expect arrow_of(tab, :twister, :volcano) == "Twister beats Volcano (given)"
     and tab.is_disabled("Undo")
 }
 
@@ -65,7 +67,7 @@ test "a move with three victims is called out" {
 
 test "a move that loses to three is called out" {
   tab = open_undercard()
-  for entry in ["Condor or Volcano?", "Puma or Volcano?"] { tab.click(entry) }
+  for blank in ["Condor or Volcano?", "Puma or Volcano?"] { tab.click(blank) }
   expect tab.texts(css("li.broken")) == ["Volcano loses too many"]
 }
 

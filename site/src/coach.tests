@@ -4,8 +4,8 @@ import test_tabs { BrowserTab, css, open_tab, wait }
 import ./chart { pairings }
 import ./levels { Billing }
 import ./playing {
-  count_of, cross_out, fill_chart, fill_ring, give, open_match, open_undercard, pick,
-  press_anything, question_of, sheet_of,
+  count_of, cross_out, entry, fill_chart, fill_ring, give, is_wave_playing, open_match,
+  open_undercard, pick, press_anything, question_of, sheet_of,
 }
 import ./setter { set_puzzle }
 
@@ -80,7 +80,7 @@ test "one wrong arrow is one mistake however much is red, and a solved ring can'
   expect press_check(tab) == "1 mistake so far."
   expect tab.is_visible("4 clues can’t be met as things stand. Look for the red marks.")
   for press in ["Twister beats Condor", "Condor or Twister?"] { tab.click(press) }
-  expect tab.is_visible("Everyone in the ring!") and tab.is_visible("Undercard ★1")
+  expect is_wave_playing(tab) and tab.is_visible("Undercard ★1")
   tab.press("c")
   expect tab.is_disabled("Check") and count_of(tab) is none
 }
@@ -119,7 +119,7 @@ test "the largest ring can be wrong in every place that isn't given" {
 
   for pairing in pairings {
     for _ in 0..(if answer.chart.beats(pairing.first, pairing.second) { 2 } else { 1 }) {
-      tab.press_in(css("#entry-{pairing.first.name}-{pairing.second.name}"), "enter")
+      tab.press_in(entry(pairing.first, pairing.second), "enter")
     }
   }
 

@@ -1,7 +1,7 @@
 import test_tabs { BrowserTab, css, wait }
 import ./playing {
-  cross_out, fill_chart, fill_ring, give, label_of, open_match, open_undercard, pick, sheet_of,
-  solve_by_hints, start_over,
+  cross_out, entry, fill_chart, fill_ring, give, is_solved, label_of, open_match, open_undercard,
+  pick, sheet_of, solve_by_hints, start_over,
 }
 
 with test_tabs
@@ -20,7 +20,7 @@ fn hats(tab: BrowserTab) -> Text { tab.texts(css(".arena .hat text")).join("") }
 test "the wave waits for both the ring and the chart, and then crosses from left to right" {
   tab = open_undercard()
   fill_ring(tab)
-  expect tab.is_visible("8 arrows of the chart to go.") and tab.count(css(".result-card")) == 0
+  expect tab.is_visible("8 arrows of the chart to go.") and not is_solved(tab)
   fill_chart(tab)
   expect hats(tab) == "0".repeat(19) and tab.count(css(".bout")) == 0
 
@@ -49,9 +49,9 @@ test "a full ring with one wrong move isn't celebrated" {
   fill_ring(tab)
   give(tab, 16, "Condor")
   fill_chart(tab)
-  expect tab.count(css(".result-card")) == 0 and tab.count(css("#wrestler-16 .hat.broken")) == 1
+  expect not is_solved(tab) and tab.count(css("#wrestler-16 .hat.broken")) == 1
   give(tab, 16, "Puma")
-  expect tab.count(css(".result-card")) == 1
+  expect is_solved(tab)
 }
 
 test "the wave can be skipped and watched again, and a solved ring can't be spoiled" {
@@ -60,7 +60,7 @@ test "the wave can be skipped and watched again, and a solved ring can't be spoi
   tab.click("Skip to the end")
   pick(tab, 4)
   for key in ["1", "backspace", "ctrl+z", "h"] { tab.press(key) }
-  tab.press_in(css("#entry-condor-puma"), "enter")
+  tab.press_in(entry(:condor, :puma), "enter")
   expect hats(tab) == final_hats and label_of(tab, 4) == "Carmen: Puma"
   tab.click("Watch again")
   expect hats(tab) == "0".repeat(19)
@@ -99,8 +99,6 @@ test "the page's hints solve a match at other levels too, and each match earns i
     == ["Warm-up ★2", "Undercard", "Main event ★1", "Title night"]
 }
 
-fn is_solved(tab: BrowserTab) -> Bool { tab.count(css(".result-card")) == 1 }
-
 // Solves the first warm-up, begins it again with two crosses, and takes all three steps back.
 fn undo_a_replay() -> BrowserTab {
   tab = open_match("warm_up-1")
@@ -134,7 +132,7 @@ test "a solved ring that Undo has brought back takes no marks, and Start over gi
   tab = undo_a_replay()
   solved = sheet_of(tab)
   tab.press_in(css("#wrestler-0"), "2")
-  tab.press_in(css("#entry-condor-puma"), "enter")
+  tab.press_in(entry(:condor, :puma), "enter")
   expect sheet_of(tab) == solved and tab.is_enabled("Redo")
   for press in ["Start over", "Yes, start over"] { tab.click(press) }
   expect tab.is_visible(blank_ring) and tab.is_disabled("Redo")

@@ -4,7 +4,9 @@ import test_tabs { BoundingBox, BrowserTab, css, open_blank_tab, wait }
 import ./chart { Pairing, pairings }
 import ./levels { Billing, Level }
 import ./moves { Move }
-import ./playing { award_stars, count_of, cross_out, label_of, question_of }
+import ./playing {
+  award_stars, count_of, cross_out, entry, is_solved, is_wave_over, label_of, question_of,
+}
 import ./setter { set_puzzle }
 import ./words { name_of }
 
@@ -124,7 +126,7 @@ fn Phone.expect_readable_words(self) {
 
 fn Phone.follow_hints(self, presses: Int) {
   for _ in 0..presses {
-    if @tab.is_disabled(css(hint_button)) { return }
+    if is_solved(@tab) { return }
     @press(css(hint_button))
     @expect_readable_words()
     @expect_readable_names()
@@ -146,7 +148,7 @@ test "hints can be read all the way through the largest ring on the smallest pho
   award_stars(phone.tab, 99)
   phone.follow_hints(1000)
   wait(10s)
-  expect phone.tab.is_visible("¡Bravo! You’ve solved it.")
+  expect is_wave_over(phone.tab)
   phone.press("Watch again")
 }
 
@@ -198,8 +200,7 @@ test "at any size, every entry and move can be pressed with the whole ring in vi
   // This makes some rows red, and as long as they can be.
   given = Pairing { first: :condor, second: :volcano }
   for pairing in pairings {
-    entry = css("#entry-{pairing.first.name}-{pairing.second.name}")
-    if pairing != given { phone.reach(entry) }
+    if pairing != given { phone.reach(entry(pairing.first, pairing.second)) }
   }
 
   expect phone.tab.is_visible("10 of 10") and phone.tab.count(css("li.broken")) == 4
@@ -254,8 +255,8 @@ fn Phone.expect_whole_trial(self) {
 test "a trial is played on the largest ring with its buttons, its question and every wrestler" {
   set_time_limit(120s)
   phone = open_phone("title_night-3", each(ticket_sizes))
-  entry = css("#entry-puma-volcano")
-  for target in ["What if", css("#wrestler-0"), "Cross out Condor", entry, entry] {
+  circle = entry(:puma, :volcano)
+  for target in ["What if", css("#wrestler-0"), "Cross out Condor", circle, circle] {
     phone.reach(target)
     phone.expect_whole_trial()
   }

@@ -10,6 +10,7 @@ import json
 import random { Rng }
 import test_tabs { BrowserTab, css, open_tab }
 import ./levels { Billing, Level }
+import ./moves { Move }
 
 // The sound is off, since a test that makes any has to run in Chromium, which is much slower.
 pub fn open_match(code: Str) -> BrowserTab {
@@ -39,6 +40,12 @@ pub fn label_of(tab: BrowserTab, wrestler: Int) -> Text {
   tab.attribute(css("#wrestler-{wrestler}"), "aria-label") else panic("every wrestler has a label")
 }
 
+// The first move is the one that comes earlier in `Move.all`.
+pub fn entry_id(first: Move, second: Move) -> Text { "entry-{first.name}-{second.name}" }
+
+// An entry's circle in the chart, whichever way its arrow points.
+pub fn entry(first: Move, second: Move) -> Text { css("#{entry_id(first, second)}") }
+
 // Gives everyone on the first undercard her right move.
 pub fn fill_ring(tab: BrowserTab) {
   for wrestler in [1, 9] { give(tab, wrestler, "Lightning") }
@@ -48,14 +55,18 @@ pub fn fill_ring(tab: BrowserTab) {
 
 // Sets the first undercard's blank entries as its answer has them.
 pub fn fill_chart(tab: BrowserTab) {
-  for entry in ["condor-twister", "puma-volcano", "lightning-twister"] {
-    tab.click(css("#entry-{entry}"))
+  for circle in [entry(:condor, :twister), entry(:puma, :volcano), entry(:lightning, :twister)] {
+    tab.click(circle)
   }
 
-  for entry in [
-    "condor-puma", "condor-volcano", "puma-lightning", "puma-twister", "lightning-volcano",
+  for circle in [
+    entry(:condor, :puma),
+    entry(:condor, :volcano),
+    entry(:puma, :lightning),
+    entry(:puma, :twister),
+    entry(:lightning, :volcano),
   ] {
-    for _ in 0..2 { tab.click(css("#entry-{entry}")) }
+    for _ in 0..2 { tab.click(circle) }
   }
 }
 
@@ -65,10 +76,16 @@ pub fn start_over(tab: BrowserTab) {
   if tab.is_visible(css("dialog")) { tab.click("Yes, start over") }
 }
 
+pub fn is_solved(tab: BrowserTab) -> Bool { tab.count(css(".result-card")) == 1 }
+
+pub fn is_wave_playing(tab: BrowserTab) -> Bool { tab.is_visible("Everyone in the ring!") }
+
+pub fn is_wave_over(tab: BrowserTab) -> Bool { tab.is_visible("¡Bravo! You’ve solved it.") }
+
 // Presses the hint's key until the wave starts.
 pub fn solve_by_hints(tab: BrowserTab) {
   var presses = 0
-  while tab.count(css(".result-card")) == 0 {
+  while not is_solved(tab) {
     tab.press("h")
     presses += 1
     expect presses < 1000
@@ -86,7 +103,7 @@ pub fn press_anything(tab: BrowserTab, edit rng: Rng) {
   match rng.below(8) {
     0 => tab.press_in(css("#wrestler-4"), "2")
     1 => tab.press_in(css("#wrestler-4"), "q")
-    2 => tab.press_in(css("#entry-condor-twister"), "enter")
+    2 => tab.press_in(entry(:condor, :twister), "enter")
     3 => tab.press("backspace")
     4 => tab.press("ctrl+z")
     5 => tab.press("ctrl+shift+z")

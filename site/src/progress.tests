@@ -2,7 +2,8 @@ import random { Rng }
 import test_tabs { BrowserTab, css, open_blank_tab, open_tab, wait }
 import ./chart { pairings }
 import ./playing {
-  give, label_of, open_match, pick, press_anything, question_of, sheet_of, solve_by_hints,
+  entry, give, is_wave_over, label_of, open_match, pick, press_anything, question_of, sheet_of,
+  solve_by_hints,
 }
 
 test "progress reads back as it was written" (progress: Progress) {
@@ -28,7 +29,7 @@ test "a save from the first version comes back" with test_tabs {
   tab.click("Warm-up ★1")
   expect tab.is_visible("No. 2")
   tab.click("Previous match")
-  expect tab.is_visible("¡Bravo! You’ve solved it.")
+  expect is_wave_over(tab)
 }
 
 test "new work is added to a save from the first version, and isn't undone by it" with test_tabs {
@@ -56,7 +57,7 @@ test "a save with its bookmarks inside comes back with them, its work, its trial
   tab.click("Warm-up ★1")
   expect tab.is_visible("No. 2")
   tab.click("Previous match")
-  expect tab.is_visible("¡Bravo! You’ve solved it.")
+  expect is_wave_over(tab)
 }
 
 test "saved notes that change what's given are left out, and the other matches are kept"
@@ -72,7 +73,7 @@ test "saved notes that change what's given are left out, and the other matches a
   expect tab.is_visible("27 wrestlers and 9 arrows of the chart to go.")
   expect label_of(tab, 1) == "Juana: Puma (given)"
   tab.visit("/?match=warm_up-1")
-  expect tab.is_visible("¡Bravo! You’ve solved it.")
+  expect is_wave_over(tab)
 }
 
 test "work at every level comes back after a reload" with test_tabs {
@@ -138,7 +139,7 @@ test "whatever the player has done is in the storage that outlasts a crash" with
 fn write_anything(tab: BrowserTab, edit rng: Rng) {
   if rng.below(4) == 0 {
     pairing = pairings[rng.below(pairings.size)]
-    return tab.press_in(css("#entry-{pairing.first.name}-{pairing.second.name}"), "enter")
+    return tab.press_in(entry(pairing.first, pairing.second), "enter")
   }
 
   keys = "1 2 3 4 5 q w e r t backspace".words().list()

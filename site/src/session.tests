@@ -1,8 +1,8 @@
 import random
 import test_tabs { TabStorageArea, css, open_tab, wait }
 import ./playing {
-  give, label_of, open_match, open_undercard, pick, question_of, sheet_of, solve_by_hints,
-  start_over,
+  entry, give, is_solved, label_of, open_match, open_undercard, pick, question_of, sheet_of,
+  solve_by_hints, start_over,
 }
 
 with test_tabs
@@ -86,7 +86,7 @@ test "Start over asks about any kind of work, and declining changes nothing" {
   match each(KindOfWork.all) {
     :move => tab.click("Puma")
     :cross => tab.click("Cross out Puma")
-    :arrow => tab.press_in(css("#entry-condor-puma"), "enter")
+    :arrow => tab.press_in(entry(:condor, :puma), "enter")
     :solved => solve_by_hints(tab)
   }
 
@@ -109,7 +109,7 @@ test "going back while Start over is asking erases neither match" {
   tab = open_undercard()
   give(tab, 4, "Puma")
   tab.click("Next match")
-  tab.press_in(css("#entry-condor-puma"), "enter")
+  tab.press_in(entry(:condor, :puma), "enter")
   second = sheet_of(tab)
   tab.click("Start over")
   tab.back()
@@ -264,6 +264,6 @@ test "whatever has been pressed, Redo takes again just the steps that Undo has t
     }
 
     expect tab.is_enabled("Redo") == not undone.is_empty()
-    expect tab.is_disabled("Undo") or not tab.is_visible("Solved!")
+    expect tab.is_disabled("Undo") or not is_solved(tab)
   }
 }

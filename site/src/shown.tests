@@ -5,7 +5,7 @@ import ./clues { Clue }
 import ./game { Game }
 import ./levels { Billing, Level }
 import ./moves { Move }
-import ./playing { give, open_match, solve_by_hints }
+import ./playing { entry, entry_id, give, open_match, solve_by_hints }
 import ./setter { set_puzzle }
 import ./shapes { Point, arrow, equals_sign, polar }
 import ./words { name_of }
@@ -73,9 +73,9 @@ fn read_chart(tab: BrowserTab) -> List<Clue> {
   var clues = List<Clue>()
   for pairing in pairings {
     (a, b) = (pairing.first, pairing.second)
-    entry = "#entry-{a.name}-{b.name}.given"
-    if tab.is_visible(css("{entry}.move-{a.name}")) { clues.push(:charted(a, b)) }
-    if tab.is_visible(css("{entry}.move-{b.name}")) { clues.push(:charted(b, a)) }
+    given = "#{entry_id(a, b)}.given"
+    if tab.is_visible(css("{given}.move-{a.name}")) { clues.push(:charted(a, b)) }
+    if tab.is_visible(css("{given}.move-{b.name}")) { clues.push(:charted(b, a)) }
   }
 
   clues
@@ -122,7 +122,7 @@ test "in a ring full of mistakes, every clue is still drawn, and just the broken
 
   for pairing in pairings {
     game.cycle_entry(pairing.first, pairing.second)
-    tab.press_in(css("#entry-{pairing.first.name}-{pairing.second.name}"), "enter")
+    tab.press_in(entry(pairing.first, pairing.second), "enter")
   }
 
   expect_puzzle(tab, billing)

@@ -3,15 +3,14 @@ import test_tabs { BrowserTab, css, open_tab, wait }
 import ./chart { pairings }
 import ./levels { Billing }
 import ./playing {
-  cross_out, fill_chart, fill_ring, give, label_of, open_match, open_undercard, pick, question_of,
-  sheet_of,
+  cross_out, entry, entry_id, fill_chart, fill_ring, give, is_wave_over, is_wave_playing, label_of,
+  open_match, open_undercard, pick, question_of, sheet_of,
 }
 import ./setter { set_puzzle }
 
 with test_tabs
 
 const invitation = "Make a guess, and see where it leads."
-const condor_puma = "#entry-condor-puma"
 
 // The sheet of a player who has only made these crosses.
 fn sheet_with(wrestler: Int, crosses: [Str]) -> List<Text> {
@@ -23,7 +22,7 @@ fn sheet_with(wrestler: Int, crosses: [Str]) -> List<Text> {
 // The wrestlers and entries that stand on a square, which a screen reader has to be told of too.
 fn on_squares(tab: BrowserTab) -> List<Text> {
   ids = List.filled_by(19, wrestler => "wrestler-{wrestler}")
-    + pairings.map(pairing => "entry-{pairing.first.name}-{pairing.second.name}")
+    + pairings.map(pairing => entry_id(pairing.first, pairing.second))
   drawn = ids.filter(id => tab.is_visible(css("#{id} .trial-square")))
   expect drawn == ids.filter(id => tab.count(css("#{id}" + `[aria-label$=" (trial)"]`)) == 1)
   drawn
@@ -39,7 +38,7 @@ test "Drop gives back the firm sheet, and Undo and Redo go through the trial ste
   give(tab, 8, "Puma")
   tab.click("Puma or Volcano?")
   tried = sheet_of(tab)
-  squares: List<Text> = ["wrestler-4", "wrestler-8", "entry-puma-volcano"]
+  squares: List<Text> = ["wrestler-4", "wrestler-8", entry_id(:puma, :volcano)]
   expect question_of(tab) == "What if Carmen uses Twister?" and on_squares(tab) == squares
   tab.click("Drop")
   expect not tab.is_visible(css(".trial-tape")) and on_squares(tab).is_empty()
@@ -110,7 +109,7 @@ test "no press or key changes what's firm, and taking a move back returns to it"
     expect sheet_of(tab) == firm
   }
 
-  arrow = css("#entry-condor-twister")
+  arrow = entry(:condor, :twister)
   expect tab.attribute(arrow, "aria-disabled") == "true"
   tab.fire_event(arrow, "click")
   for key in ["enter", "space"] { tab.press_in(arrow, key) }
@@ -130,11 +129,11 @@ test "no press or key changes what's firm, and taking a move back returns to it"
 
 test "the supposition is what has differed longest, and an arrow is ruled out by turning it" {
   tab = open_undercard()
-  for press in ["What if", css(condor_puma)] { tab.click(press) }
+  for press in ["What if", entry(:condor, :puma)] { tab.click(press) }
   give(tab, 8, "Volcano")
-  tab.click(css(condor_puma))
+  tab.click(entry(:condor, :puma))
   expect question_of(tab) == "What if Puma beats Condor?"
-  tab.click(css(condor_puma))
+  tab.click(entry(:condor, :puma))
   expect question_of(tab) == "What if Marta uses Volcano?"
   tab.click("Undo")
   expect question_of(tab) == "What if Puma beats Condor?"
@@ -161,7 +160,7 @@ test "ruling out the last wrong guess solves the ring, with the wave and the sta
   fill_chart(tab)
   for move in ["Condor", "Lightning", "Twister"] { cross_out(tab, 4, move) }
   for press in ["What if", "Volcano", "Rule it out"] { tab.click(press) }
-  expect tab.is_visible("Everyone in the ring!") and tab.is_visible("Undercard ★1")
+  expect is_wave_playing(tab) and tab.is_visible("Undercard ★1")
   expect tab.is_disabled("What if") and tab.is_focused(css(".trial-buttons"))
 }
 
@@ -231,10 +230,10 @@ test "Start over ends a trial, Undo brings both sheets back, and solving keeps t
   for wrestler in [12, 17, 18] { give(tab, wrestler, "Twister") }
   expect tab.is_visible("8 arrows of the chart to go.")
   fill_chart(tab)
-  expect tab.is_visible("Everyone in the ring!") and tab.is_visible("Undercard ★1")
+  expect is_wave_playing(tab) and tab.is_visible("Undercard ★1")
   expect question_of(tab) is none
   tab.reload()
-  expect tab.is_visible("¡Bravo! You’ve solved it.") and question_of(tab) is none
+  expect is_wave_over(tab) and question_of(tab) is none
   expect tab.is_disabled("What if")
 }
 
@@ -269,12 +268,10 @@ test "the whole of the largest ring can be written in one trial, and is then kep
   expect tab.count(css(".arena .trial-square")) == 27
   for pairing in pairings {
     presses = if puzzle.answer.chart.beats(pairing.first, pairing.second) { 1 } else { 2 }
-    for _ in 0..presses {
-      tab.press_in(css("#entry-{pairing.first.name}-{pairing.second.name}"), "enter")
-    }
+    for _ in 0..presses { tab.press_in(entry(pairing.first, pairing.second), "enter") }
   }
 
-  expect tab.is_visible("Everyone in the ring!") and tab.is_visible("Title night ★1")
+  expect is_wave_playing(tab) and tab.is_visible("Title night ★1")
   expect tab.count(css(".trial-square, .trial-tape")) == 0
 }
 
@@ -296,9 +293,9 @@ test "the wrestler whom the page asks about wears her name, and nobody else does
 
 test "nobody wears a name while the page asks about an arrow" {
   tab = open_undercard()
-  for press in ["What if", css(condor_puma)] { tab.click(press) }
+  for press in ["What if", entry(:condor, :puma)] { tab.click(press) }
   give(tab, 8, "Puma")
   expect tab.count(css(".name-tag")) == 0
-  for _ in 0..2 { tab.click(css(condor_puma)) }
+  for _ in 0..2 { tab.click(entry(:condor, :puma)) }
   expect tab.texts(css(".name-tag")) == ["Marta"]
 }
