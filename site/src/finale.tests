@@ -1,4 +1,4 @@
-import test_tabs { BrowserTab, css, wait }
+import test_tabs { BrowserTab, css, role, wait }
 import ./playing {
   cross_out, entry, fill_chart, fill_ring, give, is_solved, label_of, open_match, open_undercard,
   pick, sheet_of, solve_by_hints, start_over,
@@ -97,6 +97,22 @@ test "the page's hints solve a match at other levels too, and each match earns i
 
   expect open_undercard().texts(css(".levels button"))
     == ["Warm-up ★2", "Undercard", "Main event ★1", "Title night"]
+}
+
+test "a level's last match has no next ring, and keeps its tick and one star when it's replayed" {
+  set_time_limit(120s)
+  tab = open_match("warm_up-9999")
+  solve_by_hints(tab)
+  tab.click("Skip to the end")
+  expect tab.is_visible("Wara takes the golden hat, with 4 wins.")
+  expect tab.texts(css(".result-card button")) == ["Watch again"] and tab.is_disabled("Next match")
+  expect tab.is_visible(role(:img, "Solved"))
+  for press in ["Start over", "Yes, start over"] { tab.click(press) }
+  tab.reload()
+  expect tab.is_visible(blank_ring) and tab.is_visible(role(:img, "Solved"))
+  expect tab.texts(css(".levels small")) == ["★1"]
+  solve_by_hints(tab)
+  expect tab.texts(css(".levels small")) == ["★1"] and tab.is_visible("Warm-up ★1")
 }
 
 // Solves the first warm-up, begins it again with two crosses, and takes all three steps back.

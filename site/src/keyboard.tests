@@ -1,6 +1,8 @@
 import random
-import test_tabs { css, open_tab, wait }
-import ./playing { label_of, open_match, open_undercard, question_of, sheet_of, solve_by_hints }
+import test_tabs { BrowserTab, css, open_tab, wait }
+import ./playing {
+  label_of, open_match, open_undercard, pick, question_of, sheet_of, solve_by_hints,
+}
 
 with test_tabs
 
@@ -145,4 +147,23 @@ test "when a key starts or ends a trial, the focus moves only if its button has 
   expect tab.is_focused(next)
   tab.press("ctrl+z")
   expect tab.is_focused(if next == "Drop" { "What if" } else { next })
+}
+
+fn hold(tab: BrowserTab, key: Str) {
+  tab.key_down(key)
+  for _ in 0..3 { tab.key_repeat(key) }
+  tab.key_up(key)
+}
+
+test "a move's key or H that's held down counts as one press" {
+  tab = open_undercard()
+  pick(tab, 4)
+  hold(tab, "2")
+  expect label_of(tab, 4) == "Carmen: Puma"
+  tab.click("Undo")
+  expect label_of(tab, 4) == "Carmen: no move yet" and tab.is_disabled("Undo")
+  hold(tab, "h")
+  expect tab.texts(css(".hint p"))
+    == ["The arrow between Puma and Twister follows from what’s marked in pink."]
+  expect tab.is_visible("Why?")
 }

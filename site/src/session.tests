@@ -267,3 +267,32 @@ test "whatever has been pressed, Redo takes again just the steps that Undo has t
     expect tab.is_disabled("Undo") or not is_solved(tab)
   }
 }
+
+test "Undo goes back a thousand steps, and no further" {
+  set_time_limit(600s)
+  tab = open_match("warm_up-1")
+  pick(tab, 2)
+  for _ in 0..1001 { tab.press("q") }
+  for _ in 0..999 { tab.press("ctrl+z") }
+  expect label_of(tab, 2) == "Elena: no move yet, 2 wins" and tab.is_enabled("Undo")
+  tab.click("Undo")
+  expect label_of(tab, 2) == "Elena: Puma, Lightning, Twister or Volcano, 2 wins"
+  expect tab.is_disabled("Undo")
+}
+
+test "matches that are opened in other tabs move the player's places, and leave this tab alone" {
+  set_time_limit(120s)
+  first = open_undercard()
+  give(first, 4, "Puma")
+  for code in ["undercard-7", "main_event-5"] { _ = open_match(code) }
+  wait(1s)
+  expect first.address() == "/?match=undercard-1" and label_of(first, 4) == "Carmen: Puma"
+  expect first.is_enabled("Undo")
+
+  fourth = open_tab("/")
+  expect fourth.address() == "/?match=main_event-5"
+  fourth.click("Undercard")
+  expect fourth.is_visible("No. 7")
+  for _ in 0..6 { fourth.click("Previous match") }
+  expect label_of(fourth, 4) == "Carmen: Puma"
+}

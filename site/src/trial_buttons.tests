@@ -3,8 +3,8 @@ import test_tabs { BrowserTab, css, open_tab, wait }
 import ./chart { pairings }
 import ./levels { Billing }
 import ./playing {
-  cross_out, entry, entry_id, fill_chart, fill_ring, give, is_wave_over, is_wave_playing, label_of,
-  open_match, open_undercard, pick, question_of, sheet_of,
+  cross_out, entry, entry_id, fill_chart, fill_ring, give, is_solved, is_wave_over, is_wave_playing,
+  label_of, open_match, open_undercard, pick, question_of, sheet_of,
 }
 import ./setter { set_puzzle }
 
@@ -298,4 +298,61 @@ test "nobody wears a name while the page asks about an arrow" {
   expect tab.count(css(".name-tag")) == 0
   for _ in 0..2 { tab.click(entry(:condor, :puma)) }
   expect tab.texts(css(".name-tag")) == ["Marta"]
+}
+
+// On the first warm-up, Rosa is 0, Juana is 1 and Elena is 2. This writes the first two's moves and
+// six of the seven arrows rightly, which leaves Elena and the arrow between Condor and Puma.
+fn write_most_of_warm_up(tab: BrowserTab) {
+  give(tab, 0, "Lightning")
+  give(tab, 1, "Condor")
+  for circle in [entry(:condor, :twister), entry(:twister, :volcano)] { tab.click(circle) }
+  for circle in [
+    entry(:condor, :volcano),
+    entry(:puma, :lightning),
+    entry(:puma, :volcano),
+    entry(:lightning, :twister),
+  ] {
+    for _ in 0..2 { tab.click(circle) }
+  }
+}
+
+fn expect_still_in_trial(tab: BrowserTab) {
+  expect question_of(tab) == "What if Rosa uses Lightning?"
+  expect not is_solved(tab) and tab.count(css(".levels small")) == 0
+}
+
+test "a move that would solve the ring is refused while a firm cross or move rules it out" {
+  (firm_mistake, left) = each(
+    ("Cross out Condor", "Elena: Puma, Lightning, Twister or Volcano, 2 wins"),
+    ("Puma", "Elena: Puma, 2 wins"),
+  )
+
+  tab = open_match("warm_up-1")
+  give(tab, 2, firm_mistake)
+  tab.click("What if")
+  write_most_of_warm_up(tab)
+  for _ in 0..2 { tab.click(entry(:condor, :puma)) }
+  pick(tab, 2)
+  before = sheet_of(tab)
+  for key in ["1", "q"] {
+    tab.press(key)
+    expect sheet_of(tab) == before and label_of(tab, 2) == left
+    expect_still_in_trial(tab)
+  }
+
+  tab.click("Keep")
+  tab.press("1")
+  expect is_solved(tab) and tab.is_visible("Warm-up ★1")
+}
+
+test "a firm arrow can't be turned, even where that would solve the ring" {
+  tab = open_match("warm_up-1")
+  for press in ["Condor or Puma?", "What if"] { tab.click(press) }
+  write_most_of_warm_up(tab)
+  give(tab, 2, "Condor")
+  tab.fire_event(entry(:condor, :puma), "click")
+  expect tab.is_visible("Condor beats Puma")
+  expect_still_in_trial(tab)
+  for press in ["Keep", entry(:condor, :puma)] { tab.click(press) }
+  expect is_solved(tab) and tab.is_visible("Warm-up ★1")
 }
