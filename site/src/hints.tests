@@ -1,7 +1,6 @@
 import random
 import ./levels { Billing, Level }
-import ./red_marks { write_at_random }
-import ./samples { small_puzzle }
+import ./samples { small_puzzle, write_at_random }
 import ./setter { set_puzzle }
 
 test "hints alone solve a puzzle, and at the easier levels each one fills in a blank" {

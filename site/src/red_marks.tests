@@ -1,12 +1,12 @@
 // Compares the red marks with a slow, plain reading of their rules, under any chart, fair or not.
-import random { Rng }
-import ./chart { pairings }
+import random
 import ./clues { Clue }
 import ./game { Game }
 import ./levels { Billing, Level }
 import ./moves { Move }
 import ./notes { Notes }
 import ./ring { Wrestler }
+import ./samples { write_at_random }
 import ./setter { set_puzzle }
 
 fn has_red_row(notes: Notes, move: Move) -> Bool {
@@ -61,29 +61,6 @@ fn should_be_red(game: Game, clue: Clue) -> Bool {
           and possible_wins(notes, game.puzzle.ring.neighbors[wrestler], beaten).has(count)
       })
     })
-  }
-}
-
-// Sheets run from nearly blank to full, and from nearly right to all wrong.
-pub fn write_at_random(edit game: Game, edit rng: Rng) {
-  answer = copy game.puzzle.answer
-  (blank_tenths, stray_tenths) = (3 * rng.below(4), 1 + 3 * rng.below(4))
-  for wrestler, right in answer.moves {
-    if rng.below(10) < blank_tenths {
-      for _ in 0..rng.below(5) { game.cross_out(wrestler, Move.all[rng.below(5)]) }
-    } else {
-      game.choose(
-        wrestler,
-        if rng.below(10) < stray_tenths { Move.all[rng.below(5)] } else { right },
-      )
-    }
-  }
-
-  for pairing in pairings {
-    if rng.below(10) < blank_tenths { continue }
-    (a, b) = (pairing.first, pairing.second)
-    is_backward = rng.below(20) < stray_tenths
-    game.write_entry(a, b, if answer.chart.beats(a, b) != is_backward { a } else { b })
   }
 }
 

@@ -1,7 +1,9 @@
-// A small ring that was worked out by hand, for other files' tests.
-import ./chart { Chart }
+// Samples for other files' tests: a small ring that was worked out by hand, and random sheets.
+import random { Rng }
+import ./chart { Chart, pairings }
 import ./clues { Answer, Clue }
 import ./deduce { chart_rules }
+import ./game { Game }
 import ./moves { Move }
 import ./puzzle { Puzzle }
 import ./ring { Ring }
@@ -41,4 +43,27 @@ pub fn small_clues() -> List<Clue> {
 
 pub fn small_puzzle() -> Puzzle {
   Puzzle.of(small_ring, small_clues(), small_answer()) else panic("the sample is a fair puzzle")
+}
+
+// Sheets run from nearly blank to full, and from nearly right to all wrong.
+pub fn write_at_random(edit game: Game, edit rng: Rng) {
+  answer = copy game.puzzle.answer
+  (blank_tenths, stray_tenths) = (3 * rng.below(4), 1 + 3 * rng.below(4))
+  for wrestler, right in answer.moves {
+    if rng.below(10) < blank_tenths {
+      for _ in 0..rng.below(5) { game.cross_out(wrestler, Move.all[rng.below(5)]) }
+    } else {
+      game.choose(
+        wrestler,
+        if rng.below(10) < stray_tenths { Move.all[rng.below(5)] } else { right },
+      )
+    }
+  }
+
+  for pairing in pairings {
+    if rng.below(10) < blank_tenths { continue }
+    (a, b) = (pairing.first, pairing.second)
+    is_backward = rng.below(20) < stray_tenths
+    game.write_entry(a, b, if answer.chart.beats(a, b) != is_backward { a } else { b })
+  }
 }
