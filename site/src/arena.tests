@@ -1,5 +1,5 @@
 import test_tabs { BrowserTab, css }
-import ./playing { entry, fill_chart, fill_ring, give, is_solved, open_undercard }
+import ./playing { entry, fill_chart, fill_ring, give, hats, is_solved, open_undercard }
 import ./shapes { arrow, equals_sign }
 import ./words { name_of }
 
@@ -8,7 +8,7 @@ with test_tabs
 test "the ring shows each number, named move and known result" {
   tab = open_undercard()
   expect tab.count(css(".wrestler")) == 19
-  expect tab.texts(css(".arena .hat text")).join("") == "2040044122031"
+  expect hats(tab) == "2040044122031"
   expect tab.count(css(".figure.named")) == 8 and tab.count(css(".bout.given")) == 7
   expect tab.attribute(css("#wrestler-5"), "aria-label") == "Silvia: Lightning (given), 4 wins"
   expect tab.count(css("#wrestler-5 .move-lightning")) == 1

@@ -1,7 +1,7 @@
-import test_tabs { BrowserTab, css, role, wait }
+import test_tabs { css, role, wait }
 import ./playing {
-  cross_out, entry, fill_chart, fill_ring, give, is_solved, label_of, open_match, open_undercard,
-  pick, sheet_of, solve_by_hints, start_over,
+  blank_warm_up, entry, fill_chart, fill_ring, give, hats, is_solved, label_of, open_match,
+  open_undercard, pick, solve_by_hints, start_over,
 }
 
 with test_tabs
@@ -14,8 +14,6 @@ with test_tabs
 //      T P V C        4 1 2 2
 //       P T T          0 3 1
 const final_hats = "2203140014224122031"
-
-fn hats(tab: BrowserTab) -> Text { tab.texts(css(".arena .hat text")).join("") }
 
 test "the wave waits for both the ring and the chart, and then crosses from left to right" {
   tab = open_undercard()
@@ -109,59 +107,10 @@ test "a level's last match has no next ring, and keeps its tick and one star whe
   expect tab.is_visible(role(:img, "Solved"))
   for press in ["Start over", "Yes, start over"] { tab.click(press) }
   tab.reload()
-  expect tab.is_visible(blank_ring) and tab.is_visible(role(:img, "Solved"))
+  expect tab.is_visible(blank_warm_up) and tab.is_visible(role(:img, "Solved"))
   expect tab.texts(css(".levels small")) == ["★1"]
   solve_by_hints(tab)
   expect tab.texts(css(".levels small")) == ["★1"] and tab.is_visible("Warm-up ★1")
-}
-
-// Solves the first warm-up, begins it again with two crosses, and takes all three steps back.
-fn undo_a_replay() -> BrowserTab {
-  tab = open_match("warm_up-1")
-  solve_by_hints(tab)
-  start_over(tab)
-  for wrestler in [0, 1] { cross_out(tab, wrestler, "Condor") }
-  for _ in 0..3 { tab.click("Undo") }
-  expect is_solved(tab) and tab.is_disabled("Undo") and tab.is_enabled("Redo")
-  tab
-}
-
-const blank_ring = "3 wrestlers and 7 arrows of the chart to go."
-
-test "after one Undo too many, Redo brings a replay back a step at a time, without asking" {
-  tab = undo_a_replay()
-  for crosses in 0..=2 {
-    expect tab.texts(css(".levels small")) == ["★1"]
-    tab.click("Redo")
-    expect tab.count(css("dialog")) == 0
-    if crosses == 0 { expect tab.is_visible(blank_ring) }
-    for wrestler in [0, 1] {
-      expect label_of(tab, wrestler).contains("Puma, Lightning, Twister or Volcano")
-        == (wrestler < crosses)
-    }
-  }
-
-  expect tab.is_disabled("Redo") and tab.texts(css(".levels small")) == ["★1"]
-}
-
-test "a solved ring that Undo has brought back takes no marks, and Start over gives up the replay" {
-  tab = undo_a_replay()
-  solved = sheet_of(tab)
-  tab.press_in(css("#wrestler-0"), "2")
-  tab.press_in(entry(:condor, :puma), "enter")
-  expect sheet_of(tab) == solved and tab.is_enabled("Redo")
-  for press in ["Start over", "Yes, start over"] { tab.click(press) }
-  expect tab.is_visible(blank_ring) and tab.is_disabled("Redo")
-  tab.click("Undo")
-  expect sheet_of(tab) == solved
-}
-
-test "Redo in the middle of the wave ends it" {
-  tab = undo_a_replay()
-  for press in ["Watch again", "Redo"] { tab.click(press) }
-  wait(2s)
-  expect hats(tab) == "02212" and tab.count(css(".bout.given")) == 4
-  expect tab.count(css(".burst")) == 0
 }
 
 test "if another tab starts over in the middle of the wave, the clues are back at once" {

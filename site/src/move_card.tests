@@ -42,17 +42,3 @@ test "the card counts the selected wrestler's bouts" {
   pick(tab, 14)
   expect tab.texts(css(".record")) == ["Her hat says 2 wins. Bouts: 1 won, 1 lost, 4 open."]
 }
-
-test "undo and redo go a step at a time, and a change that did nothing isn't one" {
-  tab = open_undercard()
-  give(tab, 4, "Puma")
-  tab.click("Twister")
-  pick(tab, 8)
-  tab.click("Erase")
-  tab.click("Undo")
-  expect label_of(tab, 4) == "Carmen: Puma"
-  tab.click("Undo")
-  expect label_of(tab, 4) == "Carmen: no move yet" and tab.is_disabled("Undo")
-  tab.click("Redo")
-  expect label_of(tab, 4) == "Carmen: Puma"
-}

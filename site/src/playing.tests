@@ -21,6 +21,9 @@ pub fn open_match(code: Str) -> BrowserTab {
 
 pub fn open_undercard() -> BrowserTab { open_match("undercard-1") }
 
+// How any warm-up stands before anything is written on it.
+pub const blank_warm_up = "3 wrestlers and 7 arrows of the chart to go."
+
 // Reloads the page for a player who has so many stars at each level.
 pub fn award_stars(tab: BrowserTab, stars: Size) {
   solved = Level.all.flat_map(level => List.filled_by(stars, i => Billing { level, number: i + 1 }))
@@ -39,6 +42,9 @@ pub fn give(tab: BrowserTab, wrestler: Int, move: Str) {
 pub fn label_of(tab: BrowserTab, wrestler: Int) -> Text {
   tab.attribute(css("#wrestler-{wrestler}"), "aria-label") else panic("every wrestler has a label")
 }
+
+// The numbers on the hats, in reading order.
+pub fn hats(tab: BrowserTab) -> Text { tab.texts(css(".arena .hat text")).join("") }
 
 // The first move is the one that comes earlier in `Move.all`.
 pub fn entry_id(first: Move, second: Move) -> Text { "entry-{first.name}-{second.name}" }
