@@ -1,6 +1,8 @@
 // The choice of a level, and of a match within it.
 import icons { Icon }
+import ./address
 import ./levels { Level }
+import ./saves
 import ./session
 import ./tools { Tool }
 
@@ -12,7 +14,7 @@ pub view MatchPicker() {
     <Step label="Previous match" matches={-1}/>
     <span>
       "No. {session.billing.number}"
-      if session.progress.has_solved(session.billing) {
+      if saves.progress.has_solved(session.billing) {
         <Icon name={icons.check} role="img" aria-hidden="false" aria-label="Solved"/>
       }
     </span>
@@ -21,13 +23,13 @@ pub view MatchPicker() {
 }
 
 view LevelButton(level: Level) {
-  solved = session.progress.solved_at(level)
+  solved = saves.progress.solved_at(level)
   is_current = session.billing.level == level
 
   <button
     class="plain"
     aria-pressed={is_current}
-    on.click={if not is_current { session.go_to(session.bookmarks.latest_at(level)) }}
+    on.click={if not is_current { address.go_to(saves.bookmarks.latest_at(level)) }}
   >
     {level.title}
     if solved > 0 { " " <small>"★{solved}"</small> }
@@ -41,6 +43,6 @@ view Step(label: Str, matches: Int) {
     label={label}
     icon={if matches < 0 { icons.chevron_left } else { icons.chevron_right }}
     disabled={target is none}
-    on.click={if target is some(billing) { session.go_to(billing) }}
+    on.click={if target is some(billing) { address.go_to(billing) }}
   />
 }

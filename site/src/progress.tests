@@ -1,13 +1,30 @@
+// The save, both by itself and as saves.stet keeps it in the browser.
 import random { Rng }
-import test_tabs { BrowserTab, css, open_blank_tab, open_tab, wait }
+import test_tabs { BrowserTab, TabStorageArea, css, open_blank_tab, open_tab, wait }
 import ./chart { pairings }
 import ./playing {
-  entry, give, is_wave_over, label_of, open_match, pick, press_anything, question_of, sheet_of,
-  solve_by_hints,
+  entry, give, is_wave_over, label_of, open_match, open_undercard, pick, press_anything,
+  question_of, sheet_of, solve_by_hints,
 }
 
 test "progress reads back as it was written" (progress: Progress) {
   expect json.decode<Progress>(json.encode(progress)) == progress
+}
+
+test "moves, pencil marks and the chart are there on the next visit" with test_tabs {
+  tab = open_undercard()
+  give(tab, 4, "Puma")
+  pick(tab, 8)
+  tab.click("Cross out Puma")
+  tab.click("Condor or Twister?")
+  tab.click("Puma or Twister?")
+  tab.click("Undo")
+  tab.close()
+
+  later = open_tab("/")
+  expect label_of(later, 4) == "Carmen: Puma"
+  expect label_of(later, 8) == "Marta: Condor, Lightning, Twister or Volcano"
+  expect later.is_visible("Condor beats Twister") and later.is_visible("Puma or Twister?")
 }
 
 // Players' browsers hold saves like this one, from when the page first came out.
@@ -88,6 +105,17 @@ test "work at every level comes back after a reload" with test_tabs {
   tab.reload()
   expect tab.count(css("#wrestler-{first} .figure.move-volcano")) == 1
   expect label_of(tab, last).contains(": Puma, Lightning, Twister or Volcano")
+}
+
+test "the game can be played when what was saved is damaged, or nothing can be saved"
+    with test_tabs {
+  tab = open_undercard()
+  for area in [TabStorageArea.local, :unsent] { tab.store(area, "progress", `{"recent": 7}`) }
+  tab.store(:unsent, "bookmarks", `{"recent": 7}`)
+  tab.reload()
+  tab.set_storage_full(true)
+  give(tab, 4, "Puma")
+  expect label_of(tab, 4) == "Carmen: Puma"
 }
 
 test "work that can't be saved is still there until the page is closed" with test_tabs {
@@ -203,7 +231,7 @@ fn look_around(tab: BrowserTab, edit rng: Rng) {
   }
 }
 
-// A tab that's loading may hold an old copy of the save, so any write of its own could erase work.
+// saves.stet says why this matters.
 test "until the player writes something, no tab writes the save, even to put back the same work"
     with test_tabs {
   set_time_limit(300s)

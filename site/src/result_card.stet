@@ -1,5 +1,6 @@
 // The card that takes the place of the moves once the ring is solved.
 import icons { Icon }
+import ./address
 import ./finale
 import ./session
 import ./words { describe_champions }
@@ -11,7 +12,7 @@ pub view ResultCard() {
       <p>{describe_champions(session.game.puzzle)}</p>
       <div class="row">
         if session.billing.plus(1) is some(next) {
-          <button class="primary" on.click={session.go_to(next)}>
+          <button class="primary" on.click={address.go_to(next)}>
             "Next ring" <Icon name={icons.arrow_right}/>
           </button>
         }

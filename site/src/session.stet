@@ -1,9 +1,7 @@
 // The game that's being played, and every way to change it.
-import router
-import storage
 import extra/undo { History }
 import widgets/dialog
-import ./bookmarks { Bookmarks }
+import ./address
 import ./chart { Pairing }
 import ./finale
 import ./game { Game }
@@ -11,28 +9,12 @@ import ./hints { Hint, follow }
 import ./levels { Billing }
 import ./moves { Move }
 import ./panpipes
-import ./progress { Progress }
 import ./ring { Wrestler }
+import ./saves
 import ./work { Work }
 
-// Only `:unsent` outlasts a crash. The first version saved in `:local`, so a player who has nothing
-// newer starts from what's there.
-live first_save = storage.slot("progress", Progress())
-
-live saved =
-  storage.slot("progress", @first_save.value, area: :unsent, on.outside_change: hear_other_tab())
-
-pub live progress = @saved.value
-
-// A tab that's loading sees storage as it was when it began, which may lack another tab's work, or
-// what's being brought back after a crash. So what opening a match saves has a slot of its own.
-live saved_bookmarks =
-  storage.slot("bookmarks", Bookmarks { recent: @progress.recent }, area: :unsent)
-
-pub live bookmarks = @saved_bookmarks.value
-
-pub var billing = addressed_billing() else @bookmarks.latest()
-pub var work = @progress.work_on(@billing)
+pub var billing = address.named_match() else saves.bookmarks.latest()
+pub var work = saves.progress.work_on(@billing)
 pub var selected: Wrestler? = none
 
 // A phone has room under the ring for the chart or the moves, but not for both.
@@ -56,41 +38,24 @@ pub fn can_mark_with(move: Move) -> Bool {
   @can_mark and @selected is some(chosen) and @work.choices(chosen).has(move)
 }
 
-fn addressed_billing() -> Billing? { Billing.from_code(try router.query("match")) }
-
-pub fn go_to(wanted: Billing) {
-  if wanted != @billing { router.step("?match={wanted.code()}") }
-}
-
-// The address always names the match, so that it can be sent to a friend, and Back works.
-task follow_address {
-  restart on router.url
-
-  wanted = addressed_billing() else return router.replace("?match={@billing.code()}")
-  if wanted != @billing {
-    (@billing, @work, @selected) = (wanted, @progress.work_on(wanted), none)
-    @shows_chart = false
-    @history.clear()
-    finale.stop()
-  }
-
-  @saved_bookmarks.change(it => it.visit(wanted))
-}
-
-fn save() {
-  (played, latest) = (copy @billing, copy @work)
-  @saved.change(it => it.keep(played, latest))
+pub fn open(wanted: Billing) {
+  (@billing, @work, @selected) = (wanted, saves.progress.work_on(wanted), none)
+  @shows_chart = false
+  @history.clear()
+  finale.stop()
 }
 
 // If another tab has written on this match, then Undo here mustn't wipe out its work.
-fn hear_other_tab() {
-  notes = @progress.notes_of(@billing) else return
-  trial = @progress.trial_of(@billing)
+pub fn follow_other_tab() {
+  notes = saves.progress.notes_of(@billing) else return
+  trial = saves.progress.trial_of(@billing)
   if notes == @work.firm().notes and trial == @work.saved_trial() { return }
   @work.resume(notes, trial)
   @history.clear()
   finale.stop()
 }
+
+fn save() { saves.save_work(@billing, @work) }
 
 pub fn select(wrestler: Wrestler) { (@selected, @shows_chart) = (some(wrestler), false) }
 
