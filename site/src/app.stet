@@ -7,6 +7,7 @@ import ./keyboard
 import ./match_picker { MatchPicker }
 import ./move_card { MoveCard }
 import ./panpipes
+import ./phone_card
 import ./result_card { ResultCard }
 import ./ringside { Ringside }
 import ./rules_card { HelpDialog, RulesCard }
@@ -30,7 +31,7 @@ view Page() {
         <Tool label="How to play" icon={icons.circle_help} on.click={@shows_help = true}/>
       </div>
     </header>
-    <main class.shows-chart={session.shows_chart}>
+    <main class.shows-chart={phone_card.shows_chart}>
       <div class="stage"><Arena/></div>
       if session.is_solved { <ResultCard/> } else { <MoveCard/> }
       <Ringside/>

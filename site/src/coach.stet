@@ -2,6 +2,7 @@
 // where to look, why, and then written in.
 import ./clues { Clue }
 import ./hints { next_hint }
+import ./phone_card
 import ./ring { Wrestler }
 import ./session
 import ./work { Work }
@@ -42,7 +43,7 @@ pub fn go_on() {
   }
 
   // What's marked in pink has to be in view.
-  if @subject is some(:entry(_)) { session.show_chart(true) }
+  if @subject is some(:entry(_)) { phone_card.show_chart(true) }
   bring_into_view()
 }
 

@@ -3,6 +3,7 @@ import ./coach
 import ./figure { Figure, HatState }
 import ./finale
 import ./ring { Wrestler }
+import ./selection
 import ./session
 import ./shapes { Point, position_of, starburst }
 import ./wave { champions, rivals_on, wins_by }
@@ -28,14 +29,14 @@ pub view Contender(wrestler: Wrestler) {
     id="wrestler-{wrestler}"
     transform="translate({spot(wrestler).text()})"
     role="button"
-    tabindex={if wrestler == (session.selected else @puzzle.ring.center()) { 0 } else { -1 }}
-    aria-pressed={session.selected == wrestler}
+    tabindex={if wrestler == (selection.picked else @puzzle.ring.center()) { 0 } else { -1 }}
+    aria-pressed={selection.picked == wrestler}
     aria-label="{describe_wrestler(session.game, wrestler)}{trial_note(is_trying)}"
     aria-description={if hat == :broken { some("Her number can’t be met.") } else { none }}
-    on.click={session.select(wrestler)}
-    on.focus={session.select(wrestler)}
-    on.keydown.enter={session.select(wrestler)}
-    on.keydown.space.prevent={session.select(wrestler)}
+    on.click={selection.pick(wrestler)}
+    on.focus={selection.pick(wrestler)}
+    on.keydown.enter={selection.pick(wrestler)}
+    on.keydown.space.prevent={selection.pick(wrestler)}
   >
     if is_trying {
       <rect class="trial-square" x="-42" y="-42" width="84" height="84" rx="4"/>

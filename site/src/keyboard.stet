@@ -3,6 +3,7 @@ import widgets/shortcuts { Command, Keys, Listener }
 import ./coach
 import ./moves { Move }
 import ./ring { Direction }
+import ./selection
 import ./session
 
 pub type Action =
@@ -59,10 +60,10 @@ pub fn press(event: KeyEvent) {
   match wanted {
     // A key that's held down would otherwise switch its move on and off.
     :choose(_) | :cross_out(_) if event.repeat => return
-    :choose(move) => session.choose(move)
-    :cross_out(move) => session.cross_out(move)
+    :choose(move) => selection.choose(move)
+    :cross_out(move) => selection.cross_out(move)
     :step(direction) => step(direction)
-    :erase => session.erase()
+    :erase => selection.erase()
     :check => if not event.repeat { coach.check() }
     :hint => if not event.repeat { coach.go_on() }
     :start_trial => coach.start_trial()
@@ -88,11 +89,11 @@ pub action keep_place() {
 }
 
 fn step(direction: Direction) {
-  next = match session.selected {
+  next = match selection.picked {
     some(wrestler) => session.game.puzzle.ring.step(wrestler, direction)
     none => session.game.puzzle.ring.center()
   }
 
-  session.select(next)
+  selection.pick(next)
   Window.focus("wrestler-{next}")
 }

@@ -3,10 +3,11 @@ import icons { Icon }
 import ./emblems { Badge }
 import ./keyboard { keys_for }
 import ./moves { Move, all_moves, only }
+import ./selection
 import ./session
 import ./words { describe_record, name_of }
 
-live candidates = if session.selected is some(wrestler) {
+live candidates = if selection.picked is some(wrestler) {
   session.game.notes.moves[wrestler]
 } else {
   all_moves
@@ -15,7 +16,7 @@ live candidates = if session.selected is some(wrestler) {
 pub view MoveCard() {
   <section class="panel move-card" aria-label="Moves">
     <hgroup>
-      if session.selected is some(wrestler) {
+      if selection.picked is some(wrestler) {
         <h2>
           {name_of(wrestler)}
           if session.game.puzzle.is_named(wrestler) {
@@ -48,8 +49,8 @@ view MoveColumn(move: Move) {
       data-tip="Use {move.title}"
       data-tip-keys={keys_for(move).0}
       aria-pressed={is_chosen}
-      disabled={not session.can_mark_with(move)}
-      on.click={session.choose(move)}
+      disabled={not selection.can_mark_with(move)}
+      on.click={selection.choose(move)}
     >
       <Badge move={move} class="medal"/>
       <span>{move.title}</span>
@@ -65,8 +66,8 @@ view MoveColumn(move: Move) {
       data-tip="Cross out {move.title}"
       data-tip-keys={keys_for(move).1.upper_ascii()}
       aria-pressed={is_crossed_out}
-      disabled={not session.can_mark_with(move) or is_chosen}
-      on.click={session.cross_out(move)}
+      disabled={not selection.can_mark_with(move) or is_chosen}
+      on.click={selection.cross_out(move)}
     >
       <Icon name={icons.x}/>
     </button>

@@ -3,6 +3,7 @@ import icons { Icon }
 import ./coach
 import ./explain { explanation, nudge }
 import ./hints { Hint }
+import ./phone_card
 import ./session
 import ./tools { Tool, Tools }
 import ./trial_buttons { TrialButtons }
@@ -40,15 +41,22 @@ pub view Ringside() {
 
 // Only a phone shows this. It's red while it stands in for a red row that's out of sight.
 view CardSwitch() {
-  hides_red_row = not session.shows_chart and session.broken_clues.any(clue => clue is :two_each(_))
+  hides_red_row =
+    not phone_card.shows_chart and session.broken_clues.any(clue => clue is :two_each(_))
 
   <button
     class="switch"
     class.broken={hides_red_row}
     aria-description={if hides_red_row { some("A row of the chart can’t be met.") } else { none }}
-    on.click={session.show_chart(not session.shows_chart)}
+    on.click={phone_card.show_chart(not phone_card.shows_chart)}
   >
-    if not session.shows_chart { "Chart" } else if session.is_solved { "Result" } else { "Moves" }
+    if not phone_card.shows_chart {
+      "Chart"
+    } else if session.is_solved {
+      "Result"
+    } else {
+      "Moves"
+    }
   </button>
 }
 

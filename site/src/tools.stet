@@ -1,5 +1,8 @@
 // The row of buttons for taking things back.
 import icons { Drawing, Icon }
+import widgets/dialog
+import ./game { Game }
+import ./selection
 import ./session
 
 pub view Tools() {
@@ -19,11 +22,32 @@ pub view Tools() {
     <Tool
       label="Erase"
       icon={icons.eraser}
-      disabled={not session.can_mark}
-      on.click={session.erase()}
+      disabled={not selection.can_mark}
+      on.click={selection.erase()}
     />
-    <Tool label="Start over" icon={icons.rotate_ccw} on.click={session.start_over()}/>
+    <Tool label="Start over" icon={icons.rotate_ccw} on.click={ask_to_start_over()}/>
   </div>
+}
+
+action ask_to_start_over() {
+  skip if running
+
+  // A trial only adds to its firm sheet, so this says that both are blank.
+  is_blank = session.game == Game(copy session.game.puzzle)
+  if not is_blank {
+    ending = if session.is_in_trial { ", and ends the trial" } else { "" }
+    is_agreed = await dialog.confirm(
+      "Start this ring over?",
+      detail: "This erases all that you’ve written on the ring and its chart{ending}. Undo can bring it back, until you reload or leave the match.",
+      accept: "Yes, start over",
+      decline: "Keep my work",
+      is_destructive: true,
+    )
+
+    if not is_agreed { return }
+  }
+
+  session.start_over()
 }
 
 pub view Tool(label: Str, icon: Drawing, ...button) {

@@ -1,3 +1,4 @@
+// Start over, and its question. Undo and Redo are in undo.tests.
 import test_tabs { css, wait }
 import ./playing {
   entry, give, label_of, open_match, open_undercard, pick, sheet_of, solve_by_hints, start_over,
