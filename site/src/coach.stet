@@ -2,6 +2,7 @@
 // where to look, why, and then written in.
 import ./clues { Clue }
 import ./hints { next_hint }
+import ./in_view { bring_words_into_view }
 import ./phone_card
 import ./ring { Wrestler }
 import ./session
@@ -44,31 +45,18 @@ pub fn go_on() {
 
   // What's marked in pink has to be in view.
   if @subject is some(:entry(_)) { phone_card.show_chart(true) }
-  bring_into_view()
+  bring_words_into_view()
 }
 
 pub fn check() {
   if not session.work.can_be_checked() { return }
   ask_for(:count)
   @checks += 1
-  bring_into_view()
-}
-
-pub fn start_trial() {
-  session.start_trial()
-  bring_into_view()
+  bring_words_into_view()
 }
 
 fn ask_for(help: Help) {
   (@asked_about, @asked_for, @is_explained) = (some(copy session.work), help, false)
-}
-
-// An upright screen shows the ring too, where there's room for both. The words come last, so that
-// they win where there isn't. A solved ring has no words to give, and its wave is to be watched.
-fn bring_into_view() {
-  if session.is_solved { return }
-  if Window.matches_media("(orientation: portrait)") { Window.scroll_into_view("arena") }
-  for id in ["ringside", "words"] { Window.scroll_into_view(id) }
 }
 
 pub fn put_away() { @asked_about = none }

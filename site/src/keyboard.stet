@@ -5,6 +5,7 @@ import ./moves { Move }
 import ./ring { Direction }
 import ./selection
 import ./session
+import ./trials
 
 pub type Action =
   | choose(Move)
@@ -56,35 +57,27 @@ var listener = Listener()
 
 pub fn press(event: KeyEvent) {
   wanted = @listener.press(event, commands) else return
-  was_in_trial = session.is_in_trial
+
+  // Undo, Redo and a mark that solves the ring can start or end a trial too.
+  trials.keeping_focus(() => carry_out(wanted, is_held: event.repeat))
+}
+
+fn carry_out(wanted: Action, is_held: Bool) {
   match wanted {
     // A key that's held down would otherwise switch its move on and off.
-    :choose(_) | :cross_out(_) if event.repeat => return
+    :choose(_) | :cross_out(_) if is_held => {}
     :choose(move) => selection.choose(move)
     :cross_out(move) => selection.cross_out(move)
     :step(direction) => step(direction)
     :erase => selection.erase()
-    :check => if not event.repeat { coach.check() }
-    :hint => if not event.repeat { coach.go_on() }
-    :start_trial => coach.start_trial()
-    :keep_trial => session.keep_trial()
-    :drop_trial => session.drop_trial()
-    :rule_out_supposition => session.rule_out_supposition()
+    :check => if not is_held { coach.check() }
+    :hint => if not is_held { coach.go_on() }
+    :start_trial => trials.start()
+    :keep_trial => trials.keep()
+    :drop_trial => trials.drop()
+    :rule_out_supposition => trials.rule_out()
     :undo => session.undo_step()
     :redo => session.redo_step()
-  }
-
-  if session.is_in_trial != was_in_trial { keep_place() }
-}
-
-// Starting or ending a trial takes some buttons away, and disables others. If that leaves no
-// control with the focus, it goes to the trial's buttons.
-pub action keep_place() {
-  restart if running
-
-  await next_draw()
-  if Window.find(`button:focus:enabled, [role="button"]:focus`, "id").is_empty() {
-    Window.focus(if session.is_in_trial { "drop" } else { "what-if" })
   }
 }
 

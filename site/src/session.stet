@@ -72,14 +72,6 @@ pub fn cycle_entry(pairing: Pairing) { write(it => it.cycle_entry(pairing.first,
 
 pub fn follow_hint(hint: Hint) { write(it => follow(edit it, hint)) }
 
-pub fn start_trial() { take_step(it => it.start_trial()) }
-
-pub fn keep_trial() { take_step(it => it.keep_trial()) }
-
-pub fn drop_trial() { take_step(it => it.drop_trial()) }
-
-pub fn rule_out_supposition() { take_step(it => it.rule_out_supposition()) }
-
 pub fn undo_step() {
   if @can_undo {
     @history.undo(edit @work)

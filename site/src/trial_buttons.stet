@@ -1,7 +1,6 @@
 // The button that starts a trial, or else the three that end it.
-import ./coach
-import ./keyboard
 import ./session
+import ./trials
 
 pub view TrialButtons() {
   // The focus passes from button to button here, so a held Enter would start and end many trials.
@@ -12,20 +11,14 @@ pub view TrialButtons() {
     on.keydown.enter={if event.repeat { event.prevent_default() }}
   >
     if session.is_in_trial {
-      <Ending label="Keep" tip="Make it all firm" keys="K" on.press={session.keep_trial()}/>
-      <Ending
-        id="drop"
-        label="Drop"
-        tip="Take it all back"
-        keys="D"
-        on.press={session.drop_trial()}
-      />
+      <Ending label="Keep" tip="Make it all firm" keys="K" on.click={trials.keep()}/>
+      <Ending id="drop" label="Drop" tip="Take it all back" keys="D" on.click={trials.drop()}/>
       <Ending
         label="Rule it out"
         tip="Take it all back, and write the opposite"
         keys="O"
         disabled={session.work.supposed() is none}
-        on.press={session.rule_out_supposition()}
+        on.click={trials.rule_out()}
       />
     } else {
       <button
@@ -33,10 +26,7 @@ pub view TrialButtons() {
         data-tip="Try a guess"
         data-tip-keys="I"
         disabled={session.is_solved}
-        on.click={
-          coach.start_trial()
-          keyboard.keep_place()
-        }
+        on.click={trials.start()}
       >
         "What if"
       </button>
@@ -44,17 +34,6 @@ pub view TrialButtons() {
   </div>
 }
 
-view Ending(label: Str, tip: Str, keys: Str, on.press, ...button) {
-  <button
-    class="ending"
-    data-tip={tip}
-    data-tip-keys={keys}
-    on.click={
-      on.press()
-      keyboard.keep_place()
-    }
-    ...
-  >
-    {label}
-  </button>
+view Ending(label: Str, tip: Str, keys: Str, ...button) {
+  <button class="ending" data-tip={tip} data-tip-keys={keys} ...>{label}</button>
 }
