@@ -103,6 +103,24 @@ pub fn Game.resume(edit self, take notes: Notes) {
   if are_legal { @notes = notes }
 }
 
+// Whether the two sheets together leave some wrestler with no move, or some entry with no winner.
+pub fn Game.contradicts(self, other: Game) -> Bool {
+  proved require @puzzle == other.puzzle
+  claim if @notes.are_within(other.notes) { not result }
+
+  (ours, theirs) = (@notes, other.notes)
+  (any wrestler in 0..ours.moves.size { not ours.moves[wrestler].overlaps(theirs.moves[wrestler]) })
+    or Move.all.any(a => Move.all.any(b => ours.surely_beats(a, b) and theirs.surely_beats(b, a)))
+}
+
+// The sheet that has all that's written on either of the two.
+pub fn Game.joined_with(self, other: Game) -> Game {
+  proved require @puzzle == other.puzzle and not @contradicts(other)
+  claim result.puzzle == @puzzle and result.notes == @notes.joined_with(other.notes)
+
+  Game { puzzle: @puzzle, notes: @notes.joined_with(other.notes) }
+}
+
 // Whether the game is as it was before, except that an unnamed wrestler now has these moves.
 spec fn Game.is_marked(self, before: Game, wrestler: Wrestler, moves: MoveSet) -> Bool {
   if before.puzzle.is_named(wrestler) or moves == no_moves { return self == before }

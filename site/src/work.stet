@@ -49,7 +49,7 @@ pub fn Work.firm(self) -> read Game {
   if @trial is some(trial) { trial.firm } else { @game }
 }
 
-// The moves that a wrestler goes back to when she's erased, unless she's named.
+// The moves that may be pressed for a wrestler. A trial leaves just those that her firm marks do.
 pub fn Work.choices(self, wrestler: Wrestler) -> MoveSet {
   if @is_in_trial() { @firm().notes.moves[wrestler] } else { all_moves }
 }
@@ -110,6 +110,17 @@ pub fn Work.write(edit self, written: Game) {
     @is_in_trial() and @firm() == (old self).firm()
   }
 
+  // Nothing brings back what the firm sheet rules out, not even a press that would solve the ring.
+  claim if (old self).is_in_trial() { @game.notes.are_within((old self).firm().notes) }
+
+  // So a trial that's begun over a mistake can't be won.
+  claim if (old self).is_in_trial() and not (old self).firm().notes.admit(@game.puzzle.answer) {
+    not @game.is_solved()
+  }
+
+  // A change that contradicts the firm sheet changes nothing at all.
+  claim if (old self).is_in_trial() and written.contradicts((old self).firm()) { self == old self }
+
   // Whatever only adds to the firm sheet is written as it's asked for.
   claim if written.notes.are_within((old self).firm().notes) { @game == written }
 
@@ -121,9 +132,9 @@ pub fn Work.write(edit self, written: Game) {
     return
   }
 
-  var game = copy @game
-  game.resume(written.notes.joined_with(trial.firm.notes))
-  self = trial.reaching(game)
+  // The press is refused, since the firm sheet has ruled out all that it leaves for some blank.
+  if written.contradicts(trial.firm) { return }
+  self = trial.reaching(written.joined_with(trial.firm))
 }
 
 // The work, once the trial has come to this game.
