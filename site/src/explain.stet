@@ -2,10 +2,11 @@
 import ./clues { Clue }
 import ./deduce { could_beat_just, win_bounds }
 import ./game { Game }
-import ./hints { Hint, Step, Subject }
+import ./hints { Hint, Step }
 import ./moves { Move, pairs }
 import ./notes { Guess, Notes }
 import ./ring { Ring, Wrestler }
+import ./subjects { Subject }
 import ./words { name_of, titles }
 
 // Says where to look, without giving anything away.

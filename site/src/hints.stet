@@ -1,5 +1,4 @@
 // Finds the player's mistakes, or else the easiest next step from their own notes.
-import json { Json }
 import ./chart { Pairing, pairings }
 import ./clues { Answer, Clue }
 import ./deduce { are_stuck, move_guesses, refutes }
@@ -7,22 +6,9 @@ import ./game { Game }
 import ./moves { Move }
 import ./notes { Guess, complete_notes_are_exact }
 import ./ring { Ring, Wrestler }
+import ./subjects { Subject, are_all_subjects, subjects_in }
 
 part proofs/hints
-
-// A blank for the player to fill in.
-pub type Subject = wrestler(Wrestler) | entry(Pairing)
-Subject is Json
-
-pub fn Subject.guesses(self) -> List<Guess> {
-  match self {
-    :wrestler(wrestler) => move_guesses(wrestler)
-    :entry(pairing) => [
-      :beats(pairing.first, pairing.second),
-      :beats(pairing.second, pairing.first),
-    ]
-  }
-}
 
 // The clue couldn't be true if the guess were.
 pub data Reason { clue: Clue, guess: Guess }
@@ -127,13 +113,6 @@ fn easiest_step(game: Game, subjects: [Subject]) -> Step? {
   }
 
   useful.min_by(step => (step.survivors(game).size, step.effort(game)))
-}
-
-pub fn subjects_in(ring: Ring) -> List<Subject> {
-  claim are_all_subjects(ring, result)
-
-  pairings.map(pairing => Subject.entry(pairing))
-    + ring.wrestlers().map(wrestler => Subject.wrestler(wrestler))
 }
 
 fn is_mistaken(game: Game, subject: Subject) -> Bool {

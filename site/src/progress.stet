@@ -7,8 +7,8 @@ import ./setter { set_puzzle }
 import ./work { SavedTrial, Work }
 
 pub type Progress {
-  // Older saves have the player's bookmarks here.
-  pub readonly recent: List<Billing> = [],
+  // The player's places, in a save from before they had a slot of their own. Nothing adds to this.
+  pub readonly old_bookmarks: List<Billing> = [],
   // The firm notes on each match that has been begun, by its code.
   sheets: Map<Text, Notes> = Map(),
   // Open trials are kept apart, so that a page from before them never takes a guess as firm.
@@ -17,7 +17,7 @@ pub type Progress {
   solved: List<Billing> = [],
 }
 
-pub Progress is Json
+pub Progress is Json { old_bookmarks as "recent" }
 
 pub fn Progress.new() -> Progress { Progress {} }
 
@@ -38,7 +38,7 @@ pub fn Progress.keep(edit self, billing: Billing, work: Work) {
       == ((old self).has_solved(other) or (other == billing and work.game.is_solved()))
   }
 
-  claim @recent == old @recent
+  claim @old_bookmarks == old @old_bookmarks
 
   code = billing.code()
   @sheets[code] = work.firm().notes

@@ -24,7 +24,7 @@ live saved_progress = storage.slot(
 pub live progress = @saved_progress.value
 
 live saved_bookmarks =
-  storage.slot("bookmarks", Bookmarks { recent: @progress.recent }, area: :unsent)
+  storage.slot("bookmarks", Bookmarks { recent: @progress.old_bookmarks }, area: :unsent)
 
 pub live bookmarks = @saved_bookmarks.value
 

@@ -2,10 +2,11 @@
 import json { Json }
 import ./chart { Pairing }
 import ./game { Game }
-import ./hints { Subject, count_mistakes, subjects_in }
+import ./hints { count_mistakes }
 import ./moves { Move, MoveSet, all_moves, no_moves, within_each_other }
 import ./notes { Guess, Notes }
 import ./ring { Wrestler }
+import ./subjects { Subject, subjects_in }
 
 part proofs/work
 

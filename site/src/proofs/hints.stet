@@ -1,14 +1,5 @@
 part of hints
 
-spec fn are_all_subjects(ring: Ring, subjects: [Subject]) -> Bool {
-  (every wrestler: Wrestler {
-    subjects.has(:wrestler(wrestler)) == (wrestler < ring.size())
-  })
-    and every pairing: Pairing {
-      subjects.has(:entry(pairing)) == (Int(pairing.first) < Int(pairing.second))
-    }
-}
-
 spec fn has_no_step(game: Game, subject: Subject) -> Bool {
   every guess in subject.guesses() { is_unrefuted(game, guess) }
 }
