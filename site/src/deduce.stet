@@ -2,7 +2,7 @@
 // if that clue could no longer be true. There's no search, so what this solves takes no guessing.
 import ./clues { Answer, Clue }
 import ./filling { Filling, is_lopsided }
-import ./moves { Move, MoveSet, fills, is_a_move_set, is_a_pair, move_sets, pairs }
+import ./moves { Move, MoveSet, fills, is_a_move_set, is_a_set_of_two, move_sets, sets_of_two }
 import ./notes { Guess, Notes, complete_notes_are_exact }
 import ./ring { Ring, Wrestler }
 
@@ -63,18 +63,20 @@ fn could_win(notes: Notes, ring: Ring, wrestler: Wrestler, count: Int) -> Bool {
   rivals = ring.neighbors[wrestler]
   prove every answer: Answer {
     if notes.admit(answer) and answer.wins(ring, wrestler) == count {
-      pairs.any(victims => could_win_by(notes, rivals, answer.moves[wrestler], victims, count))
+      sets_of_two.any(
+        victims => could_win_by(notes, rivals, answer.moves[wrestler], victims, count)
+      )
     }
   } by {
     spec victims = answer.chart.victims_of(answer.moves[wrestler])
-    is_a_pair(victims)
+    is_a_set_of_two(victims)
     prove count == rivals.count(rival => victims.has(answer.moves[rival]))
     prove could_win_by(notes, rivals, answer.moves[wrestler], victims, count)
   }
 
   Move.all.any(move => {
     notes.moves[wrestler].has(move)
-      and pairs.any(victims => could_win_by(notes, rivals, move, victims, count))
+      and sets_of_two.any(victims => could_win_by(notes, rivals, move, victims, count))
   })
 }
 
@@ -94,14 +96,15 @@ fn could_beat_two(notes: Notes, move: Move) -> Bool {
     if notes.admit(answer) { result }
   }
 
-  prove every answer: Answer { pairs.has(answer.chart.victims_of(move)) } by {
-    is_a_pair(answer.chart.victims_of(move))
+  prove every answer: Answer { sets_of_two.has(answer.chart.victims_of(move)) } by {
+    is_a_set_of_two(answer.chart.victims_of(move))
   }
 
-  pairs.any(victims => could_beat_just(notes, move, victims))
+  sets_of_two.any(victims => could_beat_just(notes, move, victims))
 }
 
-// If this is false, there's no way to finish the notes that makes the clue true.
+// What deductions go by. If this is false, there's no way to finish the notes that makes the clue
+// true.
 pub fn could_hold(notes: Notes, ring: Ring, clue: Clue) -> Bool {
   require notes.moves.size == ring.size() and clue.suits(ring)
   claim every answer: Answer {
@@ -121,7 +124,7 @@ pub fn could_hold(notes: Notes, ring: Ring, clue: Clue) -> Bool {
 // What the red marks go by. It's `could_hold`, except that a move which can no longer beat just two
 // isn't held to that rule on a hat, since its row is marked for that already. A deduction mustn't
 // go by this, as it would miss what follows from a hat and that rule together.
-pub fn could_be_met(notes: Notes, ring: Ring, clue: Clue) -> Bool {
+pub fn avoids_red_mark(notes: Notes, ring: Ring, clue: Clue) -> Bool {
   require notes.moves.size == ring.size() and clue.suits(ring)
 
   if could_hold(notes, ring, clue) { return true }

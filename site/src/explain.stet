@@ -3,7 +3,7 @@ import ./clues { Clue }
 import ./deduce { could_beat_just, win_bounds }
 import ./game { Game }
 import ./hints { Hint, Step }
-import ./moves { Move, pairs }
+import ./moves { Move, sets_of_two }
 import ./notes { Guess, Notes }
 import ./ring { Ring, Wrestler }
 import ./subjects { Subject }
@@ -55,7 +55,7 @@ fn victory_argument(game: Game, winner: Wrestler, loser: Wrestler, refuted: [Gue
     return "{fact}, and that’s {winning.title} against {losing.title}."
   }
 
-  "{fact}, which couldn’t happen if {supposition(refuted)}."
+  "{fact}, which couldn’t happen if {if_clause(refuted)}."
 }
 
 // Guesses that would go wrong in the same way share a sentence.
@@ -68,7 +68,7 @@ fn counting_argument(game: Game, wrestler: Wrestler, count: Int, refuted: [Guess
 
   var text = "{name_of(wrestler)}’s hat says {count}."
   for what_happens, guesses in by_trouble {
-    text += " If {supposition(guesses)}, {name_of(wrestler)} {what_happens}."
+    text += " If {if_clause(guesses)}, {name_of(wrestler)} {what_happens}."
   }
 
   text
@@ -77,7 +77,7 @@ fn counting_argument(game: Game, wrestler: Wrestler, count: Int, refuted: [Guess
 // Why these notes can't give the wrestler her number.
 fn trouble(notes: Notes, ring: Ring, wrestler: Wrestler, count: Int) -> Text {
   bounds = notes.moves[wrestler].list().flat_map(move => {
-    possible = pairs.filter(victims => could_beat_just(notes, move, victims))
+    possible = sets_of_two.filter(victims => could_beat_just(notes, move, victims))
     possible.map(victims => win_bounds(notes, ring.neighbors[wrestler], victims))
   })
 
@@ -96,8 +96,9 @@ fn moves_in(guesses: [Guess]) -> List<Move> {
   guesses.filter_map(guess => if guess is :uses(_, move) { some(move) } else { none })
 }
 
-// The guesses are all about one subject.
-fn supposition(guesses: [Guess]) -> Text {
+// What follows "if" in a reason, as in "Rosa used Puma or Twister". The guesses are all about one
+// subject.
+fn if_clause(guesses: [Guess]) -> Text {
   match guesses[0] {
     :uses(wrestler, _) => "{name_of(wrestler)} used {titles(moves_in(guesses), "or")}"
     :beats(winner, loser) => "{winner.title} beat {loser.title}"

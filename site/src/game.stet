@@ -1,7 +1,7 @@
 // A puzzle, and what the player has written on it.
 import ./chart { Chart, Outcome }
 import ./clues { Answer, Clue }
-import ./deduce { a_filling_clears, complete_notes_decide, could_be_met, full_row_has_two }
+import ./deduce { a_filling_clears, avoids_red_mark, complete_notes_decide, full_row_has_two }
 import ./filling { Filling }
 import ./moves { Move, MoveSet, all_moves, no_moves, only }
 import ./notes { Guess, Notes, complete_notes_admit_one_answer }
@@ -259,18 +259,18 @@ pub fn Game.broken_clues(self) -> List<Clue> {
 
   // No clue is passed over before then, either.
   claim every clue in @puzzle.clues {
-    result.has(clue) == not could_be_met(@notes, @puzzle.ring, clue)
+    result.has(clue) == not avoids_red_mark(@notes, @puzzle.ring, clue)
   }
 
   prove every answer: Answer {
     if @notes.are_complete() and @notes.admit(answer) {
       every clue in @puzzle.clues {
-        could_be_met(@notes, @puzzle.ring, clue) == clue.is_true_of(@puzzle.ring, answer)
+        avoids_red_mark(@notes, @puzzle.ring, clue) == clue.is_true_of(@puzzle.ring, answer)
       }
     }
   } by {
     prove every clue in @puzzle.clues {
-      could_be_met(@notes, @puzzle.ring, clue) == clue.is_true_of(@puzzle.ring, answer)
+      avoids_red_mark(@notes, @puzzle.ring, clue) == clue.is_true_of(@puzzle.ring, answer)
     } by {
       complete_notes_decide(@notes, @puzzle.ring, clue, answer)
     }
@@ -278,13 +278,13 @@ pub fn Game.broken_clues(self) -> List<Clue> {
 
   prove every filling: Filling {
     every clue in @puzzle.clues {
-      if filling.clears(@notes, @puzzle.ring, clue) { could_be_met(@notes, @puzzle.ring, clue) }
+      if filling.clears(@notes, @puzzle.ring, clue) { avoids_red_mark(@notes, @puzzle.ring, clue) }
     }
   } by {
     a_filling_clears(@notes, @puzzle.ring, clue, filling)
   }
 
-  @puzzle.clues.filter(clue => not could_be_met(@notes, @puzzle.ring, clue))
+  @puzzle.clues.filter(clue => not avoids_red_mark(@notes, @puzzle.ring, clue))
 }
 
 // How a bout ends, by the result that's given or else by the notes.

@@ -21,7 +21,7 @@ pub const all_moves = MoveSet { bits: 31 }
 pub const move_sets = List.filled_by(32, bits => MoveSet { bits: u8(bits) })
 
 // The ten sets of two moves.
-pub const pairs = [u8(3), 5, 6, 9, 10, 12, 17, 18, 20, 24].map(bits => MoveSet { bits })
+pub const sets_of_two = [u8(3), 5, 6, 9, 10, 12, 17, 18, 20, 24].map(bits => MoveSet { bits })
 
 fn bit(move: Move) -> u8 { u8(1) << Int(move) }
 
@@ -102,9 +102,9 @@ pub proof fn within_each_other(one: MoveSet, other: MoveSet) {
   claim one == other
 }
 
-pub proof fn is_a_pair(moves: MoveSet) {
+pub proof fn is_a_set_of_two(moves: MoveSet) {
   require moves.size() == 2
-  claim pairs.has(moves)
+  claim sets_of_two.has(moves)
 }
 
 pub proof fn is_a_move_set(moves: MoveSet) { claim move_sets.has(moves) }

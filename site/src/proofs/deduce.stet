@@ -52,13 +52,13 @@ pub proof fn complete_notes_decide(notes: Notes, ring: Ring, clue: Clue, answer:
   require notes.are_complete() and notes.admit(answer)
   require notes.moves.size == ring.size() and clue.suits(ring)
   claim could_hold(notes, ring, clue) == clue.is_true_of(ring, answer)
-  claim could_be_met(notes, ring, clue) == clue.is_true_of(ring, answer)
+  claim avoids_red_mark(notes, ring, clue) == clue.is_true_of(ring, answer)
 
   complete_notes_are_exact(notes, answer)
   if clue is :wins(wrestler, count) {
     spec rivals = ring.neighbors[wrestler]
     spec move = answer.moves[wrestler]
-    prove every victims in pairs {
+    prove every victims in sets_of_two {
       if could_win_by(notes, rivals, move, victims, count) { count == answer.wins(ring, wrestler) }
     } by {
       fills(victims, answer.chart.victims_of(move))
@@ -80,13 +80,13 @@ proof fn lopsided_cannot_beat_two(notes: Notes, move: Move) {
   require is_lopsided(notes, move) and not notes.may_beat(move, move)
   claim not could_beat_two(notes, move)
 
-  prove every victims in pairs { not could_beat_just(notes, move, victims) }
+  prove every victims in sets_of_two { not could_beat_just(notes, move, victims) }
 }
 
 // One way to finish the sheet is enough to keep a clue from turning red, whatever else is wrong.
 pub proof fn a_filling_clears(notes: Notes, ring: Ring, clue: Clue, filling: Filling) {
   require filling.clears(notes, ring, clue) and every move: Move { not notes.may_beat(move, move) }
-  claim could_be_met(notes, ring, clue)
+  claim avoids_red_mark(notes, ring, clue)
 
   prove every move: Move { could_beat_just(notes, move, filling.victims[Int(move)]) }
 
@@ -99,14 +99,14 @@ pub proof fn a_filling_clears(notes: Notes, ring: Ring, clue: Clue, filling: Fil
       prove win_bounds(notes, rivals, victims).0 <= count <= win_bounds(notes, rivals, victims).1
       prove could_win_by(notes, rivals, move, victims, count)
       if victims.size() == 2 {
-        is_a_pair(victims)
+        is_a_set_of_two(victims)
         prove could_win(notes, ring, wrestler, count)
       } else {
         is_a_move_set(victims)
         lopsided_cannot_beat_two(notes, move)
       }
     }
-    :two_each(move) => is_a_pair(filling.victims[Int(move)])
+    :two_each(move) => is_a_set_of_two(filling.victims[Int(move)])
     :victory(winner, loser) => {
       prove notes.may_beat(filling.moves[winner], filling.moves[loser])
       prove could_beat(notes, winner, loser)
@@ -117,14 +117,14 @@ pub proof fn a_filling_clears(notes: Notes, ring: Ring, clue: Clue, filling: Fil
 }
 
 pub proof fn full_row_has_two(notes: Notes, ring: Ring, move: Move) {
-  require notes.moves.size == ring.size() and could_be_met(notes, ring, :two_each(move))
+  require notes.moves.size == ring.size() and avoids_red_mark(notes, ring, :two_each(move))
   require every other: Move {
     not (notes.may_beat(move, other) and notes.may_beat(other, move))
   }
 
   claim notes.victims[Int(move)].size() == 2
 
-  prove every victims in pairs {
+  prove every victims in sets_of_two {
     if could_beat_just(notes, move, victims) { victims == notes.victims[Int(move)] }
   }
 }
