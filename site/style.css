@@ -1,5 +1,15 @@
 @import "stet/look";
 
+/* Each kind of screen has a file, with its condition and all of its rules. Where several apply, the
+   later wins. The sheets in src come after them all, and have only what every screen shares, so
+   each selector in these files names `.page` to outweigh those. */
+@import "./screens/laptop.css";
+@import "./screens/narrow.css";
+@import "./screens/upright_tablet.css";
+@import "./screens/phone.css";
+@import "./screens/large_font.css";
+@import "./screens/small_ring.css";
+
 @palette { color: #a05ad9 }
 
 :root {
@@ -42,16 +52,6 @@ body {
 .panel h2 small { margin-left: 0.4em; color: var(--faint); font: 400 0.8rem var(--font-sans) }
 .panel p { margin: 0; font-size: 0.9rem; line-height: 1.4 }
 .panel hgroup p { color: var(--faint) }
-
-@media (width < 70rem) and (orientation: portrait) {
-  .panel { padding-block: 0.5rem }
-}
-
-@media (width < 40rem) {
-  .panel { gap: 0.25rem; padding: 0.3rem 0.4rem; border-radius: 12px; box-shadow: none }
-  .panel h2 { font-size: 0.95rem; line-height: 1.2 }
-  .panel p { font-size: 0.82rem; line-height: 1.25 }
-}
 
 dialog { border: 1px solid var(--line); background: var(--panel); color: var(--cream) }
 dialog h2 { color: var(--gold); font: 700 1.4rem var(--font-heading) }

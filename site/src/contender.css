@@ -29,23 +29,6 @@
 .name-tag rect { fill: var(--belt); stroke: var(--ink); stroke-width: 0.8 }
 .name-tag text { fill: var(--ink); font: 700 9.5px var(--font-sans); text-anchor: middle }
 
-/* A phone or an upright tablet draws the arena at 0.37 pixels to a unit or more, so this type is over
-   10 pixels. It needs all the room between her hat and her emblem, so its outline takes the place of
-   the belt. */
-@media (width < 40rem), (width < 70rem) and (orientation: portrait) {
-  .name-tag rect { display: none }
-  .name-tag text {
-    font-size: calc(29px / var(--scale));
-    stroke: var(--belt);
-    stroke-width: 0.3em;
-    stroke-linejoin: round;
-    paint-order: stroke;
-  }
-
-  /* Her pencil marks line up under her name, which would hide the first and the last. */
-  .wrestler:is(.marked, .supposed) :global(.pencil) { transform: translate(calc((var(--spot) - 2) * 19px), 23px) }
-}
-
 @keyframes glory {
   from { scale: 0.5; rotate: -60deg }
 }

@@ -1,4 +1,16 @@
-.ringside { grid-area: ringside; grid-template-columns: repeat(2, minmax(0, 1fr)); column-gap: 0.4rem }
+.ringside {
+  /* The height that a hint leaves for the rest of this card: its rows of buttons, as high as they are
+     on a touch screen, its padding and gaps, and a margin between it and the screen's edges. */
+  --button-rows: 2;
+  --button-row-height: 3rem;
+  --frame-height: 3rem;
+  --spare-height: 1.5rem;
+  --around-hint: calc(var(--button-rows) * var(--button-row-height) + var(--frame-height) + var(--spare-height));
+  grid-area: ringside;
+  grid-template-columns: repeat(2, minmax(0, 1fr));
+  column-gap: 0.4rem;
+}
+
 .bar, [role="status"] { grid-column: 1 / -1 }
 
 .bar { display: flex; flex-wrap: wrap; align-items: center; justify-content: space-between; gap: 0.3rem }
@@ -23,7 +35,7 @@
   flex: 1;
   align-content: start;
   gap: 0.45rem;
-  max-height: max(4.75rem, 100dvh - var(--around-hint, 10.5rem));
+  max-height: max(var(--least-hint-height), 100dvh - var(--around-hint));
   overflow-y: auto;
   background:
     linear-gradient(var(--panel), var(--panel)) bottom / 100% 0.7rem no-repeat local,
@@ -31,77 +43,6 @@
 }
 .lines p:last-child { font-weight: 700 }
 
+/* Only a phone shows this. */
 .switch { display: none; background: var(--line); color: var(--cream) }
 .switch.broken { background: #c40f28; color: #fff; outline-color: #fff }
-
-/* The card is narrowest here, and the hint's button may take a row of its own. */
-@media (width >= 70rem) {
-  .ringside { --around-hint: 13.5rem }
-}
-
-/* An upright tablet has the ring, the moves and this card on its screen at once. */
-@media (40rem <= width < 70rem) and (orientation: portrait) {
-  .ringside { --around-hint: calc(var(--stage-height) + 30rem); row-gap: 0.3rem }
-  .ringside .supposition { margin-top: 0; font-size: 0.9rem }
-}
-
-/* The words take what room is left, and the buttons stay put along the bottom of the screen. */
-@media (width < 40rem) {
-  .ringside {
-    --endings-width: 7rem;
-    --check-width: 3.5rem;
-    --check-height: calc(var(--button-height) - 0.25rem);
-    grid-template:
-      "words words words words" minmax(0, 1fr)
-      "tools switch trial hint" auto
-      / minmax(0, max-content) max-content minmax(max-content, 1fr) max-content;
-    align-content: stretch;
-    column-gap: 0;
-  }
-
-  [role="status"] { grid-area: words; contain: inline-size }
-  .bar { display: contents }
-  .bar > button, .check { height: var(--button-height); min-height: 0; padding: 0 0.4rem; font-size: 0.875rem }
-  .bar > .primary { grid-area: hint; min-width: 5rem; margin-left: 0.25rem }
-  .switch { display: inline-flex; grid-area: switch; width: 3.5rem; margin-inline: 0.25rem }
-
-  /* The bottom row is full, so Check stands beside the words, under a hint's closing button. */
-  .check { grid-area: words; place-self: end; width: var(--check-width); height: var(--check-height) }
-  .ringside:not(.in-trial) .standing, .ringside .count { margin-right: calc(var(--check-width) + 0.25rem) }
-  .hint > :global(button) { width: var(--check-width); max-height: calc(100% - var(--check-height)) }
-
-  /* The question stands beside Keep and Drop, and takes the room that it needs from the standing. */
-  .in-trial [role="status"] { display: grid; grid-template-rows: minmax(0, 1fr) auto }
-  .in-trial .standing { overflow-y: auto; font-size: 0.72rem }
-  .ringside .supposition {
-    align-content: center;
-    min-height: var(--button-height);
-    margin: 0 calc(var(--endings-width) + 0.25rem) 0 0;
-    font-size: 0.82rem;
-    line-height: 1rem;
-  }
-
-  .hint { height: 100%; padding: 0 0 0 0.5rem }
-  .lines { gap: 0.1rem; height: 100%; max-height: none; overscroll-behavior: contain }
-}
-
-/* What if takes the room of the hint's bulb. */
-@media (width < 25rem) {
-  .primary :global(svg) { display: none }
-}
-
-@media (width < 22.5rem) {
-  .bar > .primary { min-width: 0 }
-}
-
-/* A phone with a larger font, as in app.css. The words take the whole width, and the buttons wrap. */
-@media (360px <= width < 22.5rem), (340px <= width < 21.2rem), (width < 20rem) {
-  .ringside { display: flex; flex-wrap: wrap; align-content: end; gap: 0.25rem }
-  [role="status"] { flex: 100%; order: -1; min-height: 4.4rem }
-  .ringside:not(.in-trial) .standing, .ringside .count, .ringside .supposition { margin-right: 0 }
-  .hint { height: 4.4rem }
-  .hint > :global(button) { flex: none; width: 1.5rem; max-height: none }
-  .switch { margin: 0 }
-  .check { height: var(--button-height) }
-  .bar > .primary { flex: 1 0 5.25rem; order: 1; margin: 0 }
-}

@@ -11,7 +11,3 @@
 
 .help h2 { outline: none }
 .help .legend { margin-block: 0.8rem }
-
-@media (width < 40rem) {
-  .rules-card { position: absolute; grid-area: auto; inset: 100% 0.4rem auto; padding: 0.9rem }
-}

@@ -51,5 +51,7 @@ action ask_to_start_over() {
 }
 
 pub view Tool(label: Str, icon: Drawing, ...button) {
-  <button class="ghost icon" aria-label={label} data-tip={label} ...><Icon name={icon}/></button>
+  <button class="tool ghost icon" aria-label={label} data-tip={label} ...>
+    <Icon name={icon}/>
+  </button>
 }
