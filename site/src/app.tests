@@ -1,9 +1,41 @@
 import test_tabs { css, open_tab, wait }
 import ./playing {
-  award_stars, give, is_wave_over, label_of, open_match, open_undercard, pick, solve_by_hints,
+  award_stars, count_of, entry, give, is_wave_over, label_of, open_match, open_undercard, pick,
+  solve_by_hints,
 }
 
 with test_tabs
+
+test "the README's first deductions go as it says" {
+  tab = open_tab("/")
+  tab.store(:local, "muted", "true")
+  expect List.filled_by(7, wrestler => label_of(tab, wrestler)) == [
+    "Rosa: no move yet, 0 wins",
+    "Juana: no move yet",
+    "Elena: no move yet, 2 wins",
+    "Wara: Twister (given), 2 wins",
+    "Carmen: Condor (given), 1 win",
+    "Silvia: Puma (given)",
+    "Nina: Volcano (given), 2 wins",
+  ]
+
+  for clue in ["Wara beats Nina", "Lightning beats Volcano (given)", "Juana draws with Carmen"] {
+    expect tab.is_visible(css(`[aria-label="` + clue + `"]`))
+  }
+
+  expect tab.is_visible("3 wrestlers and 7 arrows of the chart to go.")
+  tab.click(entry(:twister, :volcano))
+  expect tab.is_visible("3 wrestlers and 6 arrows of the chart to go.")
+  for circle in [entry(:condor, :volcano), entry(:puma, :volcano)] {
+    for _ in 0..2 { tab.click(circle) }
+  }
+
+  expect tab.is_visible("3 wrestlers and 4 arrows of the chart to go.")
+  give(tab, 1, "Condor")
+  expect tab.is_visible("2 wrestlers and 4 arrows of the chart to go.")
+  tab.click("Check")
+  expect count_of(tab) == "No mistakes so far."
+}
 
 test "the help opens, keeps its keys from the ring, and closes" {
   tab = open_undercard()

@@ -200,8 +200,9 @@ test "whatever two tabs write in a trial, it outlasts a crash, and Drop gives ba
   for tab in [survivor, tabs[0], tabs[1]] { expect sheet_of(tab) == firm }
 }
 
-test "a page from before trials, which drops them from the save, is left with the firm sheet"
-    with test_tabs {
+// That takes the site going back to a version from before trials. A tab that's only been left open
+// since then can't save at all.
+test "a save that has lost its trials leaves the firm sheet" with test_tabs {
   tab = open_match("undercard-1")
   give(tab, 4, "Puma")
   firm = sheet_of(tab)
