@@ -106,11 +106,10 @@ pub fn Game.resume(edit self, take notes: Notes) {
 // Whether the two sheets together leave some wrestler with no move, or some entry with no winner.
 pub fn Game.contradicts(self, other: Game) -> Bool {
   proved require @puzzle == other.puzzle
-  claim if @notes.are_within(other.notes) { not result }
 
-  (ours, theirs) = (@notes, other.notes)
-  (any wrestler in 0..ours.moves.size { not ours.moves[wrestler].overlaps(theirs.moves[wrestler]) })
-    or Move.all.any(a => Move.all.any(b => ours.surely_beats(a, b) and theirs.surely_beats(b, a)))
+  both = @notes.joined_with(other.notes)
+  if both.moves.has(no_moves) { return true }
+  Move.all.any(a => Move.all.any(b => a != b and not (both.may_beat(a, b) or both.may_beat(b, a))))
 }
 
 // The sheet that has all that's written on either of the two.

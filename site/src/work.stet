@@ -135,7 +135,9 @@ pub fn Work.write(edit self, written: Game) {
 
   // The press is refused, since the firm sheet has ruled out all that it leaves for some blank.
   if written.contradicts(trial.firm) { return }
-  self = trial.reaching(written.joined_with(trial.firm))
+  game = written.joined_with(trial.firm)
+  proof solving_takes_a_true_firm_sheet(game, trial.firm)
+  self = trial.reaching(game)
 }
 
 // The work, once the trial has come to this game.

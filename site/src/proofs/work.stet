@@ -24,6 +24,11 @@ proof fn nothing_differs(game: Game, firm: Game) {
   }
 }
 
+proof fn solving_takes_a_true_firm_sheet(game: Game, firm: Game) {
+  require game.notes.are_within(firm.notes)
+  claim if game.is_solved() { firm.notes.admit(game.puzzle.answer) }
+}
+
 // Ruling out a guess that was wrong never puts a mistake on a firm sheet that had none.
 pub proof fn ruling_out_a_wrong_guess_is_safe(
   game: Game,
